@@ -1,0 +1,25 @@
+# Notes
+
+## Open questions
+SPEC.md is a brief, so the instruction set, the queues, the timing and the file formats were chosen
+here. README.md gives them. These readings are the ones that the owner may want to change:
+
+- **When is a store unfinished?** From when its address is queued until its write has had its full
+  memory latency. A load of that address waits for all of that time: results aren't forwarded.
+- **What if one stream has halted and the other is blocked?** That's treated like two blocked
+  streams, since nothing can wake it.
+- **What if both halt, and an address or a result has no partner?** The run fails, since a store was
+  lost. Unread loads and replies are only counted, since fetching past the end of a list is normal.
+
+## Rules that must always hold
+1. A load never overtakes an unfinished store to the same address.
+2. The nth store address is paired with the nth result, and stores finish in that order.
+3. A queue gives its values back in order, loses none, and never holds more than its depth. Its ring
+   is made before the run, and never grows.
+4. If both streams are blocked with no memory request outstanding, the run stops and names the queue
+   that each is waiting on. A run that could go on is never called deadlocked.
+5. Memory timing changes how long a run takes, and never what a finished run computes.
+6. The report accounts for every cycle of each stream: it worked, waited for a named reason, or had
+   halted.
+7. No program or memory image crashes the emulator. A bad one is refused, or stops the run, with a
+   message that says where.
