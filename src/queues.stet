@@ -1,0 +1,170 @@
+// Everything between the two streams: the five queues, and the memory requests that are in flight.
+// Each operation either does its work, or changes nothing and says why it has to wait.
+
+must only panic explicitly
+
+import ./cache { Cache, Cycle, Due, Timing }
+import ./memory { Memory }
+import ./ring { Depth, Ring }
+
+pub type Queue = operand | index | address | result | reply
+
+// What a stream did in a cycle. `queue` is the one that it was waiting on, if any.
+pub table Activity  | queue: Queue? {
+  working           | none
+  operand_full      | :operand
+  operand_empty     | :operand
+  operand_in_flight | :operand
+  index_full        | :index
+  index_empty       | :index
+  index_in_flight   | :index
+  address_full      | :address
+  unfinished_store  | :address
+  result_full       | :result
+  reply_full        | :reply
+  reply_empty       | :reply
+  bad_address       | none
+  zero_divisor      | none
+  halted            | none
+}
+
+pub data Depths { operand: Depth, index: Depth, address: Depth, result: Depth, reply: Depth }
+
+// A load takes its place in a queue when it's requested, so values leave in the order of their
+// loads even if memory answers in another.
+pub data Loaded { value: Int, requested: Cycle, arrives: Due }
+
+pub type Queues {
+  pub readonly memory: Memory,
+  pub readonly cache: Cache,
+  pub readonly operands: Ring<Loaded>,
+  pub readonly indexes: Ring<Loaded>,
+  pub readonly replies: Ring<Int>,
+
+  // When each store that has been paired is due, oldest first.
+  pub readonly writes: Ring<Due>,
+}
+  claim @writes.size() == @memory.paired() and @writes.depth == @memory.addresses.depth
+
+pub fn Queues.new(image: [Int], depths: Depths, timing: Timing) -> Queues {
+  blank = Loaded { value: 0, requested: 0, arrives: 0 }
+  Queues {
+    memory: Memory.new(image, depths.address, depths.result),
+    cache: Cache.new(timing),
+    operands: Ring.new(depths.operand, blank),
+    indexes: Ring.new(depths.index, blank),
+    replies: Ring.new(depths.reply, 0),
+    writes: Ring.new(depths.address, 0),
+  }
+}
+
+pub inline fn Queues.load(edit self, address: Int, now: Cycle) -> Activity {
+  if not (0 <= address < @memory.size()) { return :bad_address }
+  if @operands.is_full() { return :operand_full }
+  value = @memory.load(address) else return :unfinished_store
+  @operands.push(Loaded { value, requested: now, arrives: @cache.request(address, now) })
+  :working
+}
+
+pub inline fn Queues.send(edit self, value: Int, now: Cycle) -> Activity {
+  if @operands.is_full() { return :operand_full }
+  @operands.push(Loaded { value, requested: now, arrives: now })
+  :working
+}
+
+pub inline fn Queues.take_operand(edit self, edit register: Int, now: Cycle) -> Activity {
+  if @operands.is_empty() { return :operand_empty }
+  if @operands.at(0).arrives > now { return :operand_in_flight }
+  register = @operands.pop().value
+  :working
+}
+
+pub inline fn Queues.load_index(edit self, address: Int, now: Cycle) -> Activity {
+  if not (0 <= address < @memory.size()) { return :bad_address }
+  if @indexes.is_full() { return :index_full }
+  value = @memory.load(address) else return :unfinished_store
+  @indexes.push(Loaded { value, requested: now, arrives: @cache.request(address, now) })
+  :working
+}
+
+pub inline fn Queues.take_index(edit self, edit register: Int, now: Cycle) -> Activity {
+  if @indexes.is_empty() { return :index_empty }
+  if @indexes.at(0).arrives > now { return :index_in_flight }
+  register = @indexes.pop().value
+  :working
+}
+
+pub inline fn Queues.reply(edit self, value: Int) -> Activity {
+  if @replies.is_full() { return :reply_full }
+  @replies.push(value)
+  :working
+}
+
+pub inline fn Queues.take_reply(edit self, edit register: Int) -> Activity {
+  if @replies.is_empty() { return :reply_empty }
+  register = @replies.pop()
+  :working
+}
+
+// A write starts as soon as the later of its address and its result is queued.
+pub inline fn Queues.store(edit self, address: Int, now: Cycle) -> Activity {
+  if not (0 <= address < @memory.size()) { return :bad_address }
+  if @memory.addresses.is_full() { return :address_full }
+  @memory.queue_address(address)
+  if @memory.paired() > @writes.size() { @writes.push(@cache.request(address, now)) }
+  :working
+}
+
+pub inline fn Queues.put(edit self, value: Int, now: Cycle) -> Activity {
+  if @memory.results.is_full() { return :result_full }
+  @memory.queue_result(value)
+  if @memory.paired() > @writes.size() {
+    @writes.push(@cache.request(@memory.addresses.at(@writes.size()), now))
+  }
+
+  :working
+}
+
+// Stores finish in order, so one that's due still waits for those before it.
+pub inline fn Queues.finish_stores(edit self, now: Cycle) {
+  while not @writes.is_empty() and @writes.at(0) <= now {
+    _ = @writes.pop()
+    @memory.finish_store()
+  }
+}
+
+// Returns a later cycle in which memory answers a request, or none if none is outstanding. No store
+// finishes before that cycle, and no value arrives at the front of a queue.
+pub fn Queues.next_answer(self, now: Cycle) -> Due? {
+  claim (result is none) == @is_idle(now)
+
+  write = if @writes.is_empty() { none } else { some(@writes.at(0)) }
+  earlier(write, earlier(front_arrival(@operands, now), front_arrival(@indexes, now)))
+    else last_arrival(@operands, now)
+    else last_arrival(@indexes, now)
+}
+
+// No memory request is outstanding.
+pub spec fn Queues.is_idle(self, now: Cycle) -> Bool {
+  @memory.paired() == 0 and have_arrived(@operands, now) and have_arrived(@indexes, now)
+}
+
+pub spec fn have_arrived(loads: Ring<Loaded>, now: Cycle) -> Bool {
+  every n in loads.popped..loads.pushed { loads.history[n].arrives <= now }
+}
+
+fn earlier(a: Due?, b: Due?) -> Due? {
+  if a is some(first) and b is some(second) { min(first, second) } else { a else b }
+}
+
+fn front_arrival(loads: Ring<Loaded>, now: Cycle) -> Due? {
+  if not loads.is_empty() and loads.at(0).arrives > now { loads.at(0).arrives } else { none }
+}
+
+fn last_arrival(loads: Ring<Loaded>, now: Cycle) -> Due? {
+  claim (result is none) == have_arrived(loads, now)
+
+  var last: Due = now
+  for place in 0..loads.size() { last = max(last, loads.at(place).arrives) }
+  if last > now { last } else { none }
+}
