@@ -1,0 +1,78 @@
+// One stream's registers, and how it runs an instruction. The two streams share this code, since
+// a Program only holds the operations that its stream may use.
+
+must only panic explicitly
+
+import ./cache { Cycle }
+import ./instructions { Instruction, Program, register_count }
+import ./queues { Activity, Queues }
+
+pub type Core {
+  pub readonly program: Program,
+  pub readonly registers: [Int; register_count],
+
+  // The number of the instruction to run next.
+  pub readonly at: Size,
+}
+  claim @at < @program.code.size
+
+pub fn Core.new(take program: Program) -> Core {
+  Core { program, registers: [0; register_count], at: 0 }
+}
+
+pub fn Core.instruction(self) -> Instruction { @program.code[@at] }
+
+// Runs the next instruction, or else changes nothing and says why it couldn't. The machine's
+// arithmetic is 64-bit two's complement, so it's meant to wrap.
+pub inline fn Core.step(edit self, edit queues: Queues, now: Cycle) -> Activity {
+  Instruction { op, d, a, b, n } = @instruction()
+  left = @registers[a]
+  right = @registers[b]
+  x = right +% Int(n)
+
+  var activity = Activity.working
+  match op {
+    :halt => return :halted
+    :set => @registers[d] = x
+    :add => @registers[d] = left +% x
+    :sub => @registers[d] = left -% x
+    :mul => @registers[d] = left *% x
+    :div => {
+      if x == 0 { return :zero_divisor }
+      @registers[d] = if x == -1 { 0 -% left } else { left / x }
+    }
+    :rem => {
+      if x == 0 { return :zero_divisor }
+      @registers[d] = if x == -1 { 0 } else { left % x }
+    }
+    :bit_and => @registers[d] = left & x
+    :bit_or => @registers[d] = left | x
+    :bit_xor => @registers[d] = left ^ x
+    :shl => @registers[d] = left <<% (x & 63)
+    :shr => @registers[d] = left >> (x & 63)
+    :jump => return @go_to(n)
+    :beq => if left == right { return @go_to(n) }
+    :bne => if left != right { return @go_to(n) }
+    :blt => if left < right { return @go_to(n) }
+    :bge => if left >= right { return @go_to(n) }
+    :load => activity = queues.load(x, now)
+    :send => activity = queues.send(x, now)
+    :store => activity = queues.store(x, now)
+    :load_index => activity = queues.load_index(x, now)
+    :take_index => activity = queues.take_index(edit @registers[d], now)
+    :take_reply => activity = queues.take_reply(edit @registers[d])
+    :take_operand => activity = queues.take_operand(edit @registers[d], now)
+    :put => activity = queues.put(x, now)
+    :reply => activity = queues.reply(x)
+  }
+
+  if activity is :working { @at += 1 }
+  activity
+}
+
+inline fn Core.go_to(edit self, target: i32) -> Activity {
+  proved require 0 <= target < @program.code.size
+
+  @at = target
+  :working
+}
