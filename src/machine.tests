@@ -1,5 +1,8 @@
+import arrays
+import random
 import ./assembly
-import ./instructions { Stream }
+import ./instructions { Instruction, Op, Stream }
+import ./model { Model, Side }
 
 fn program(source: Str, stream: Stream) -> Program {
   instructions.decode(assembly.assemble(source.replace(";", "\n"), stream), stream)
@@ -76,4 +79,215 @@ test "the cycle limit is exact" {
   var machine = machine_for("store 0", "put 5")
   expect machine.run(limit) == if limit < 10 { :cycle_limit } else { :finished }
   expect machine.now == min(limit, 10)
+}
+
+// Generated programs use a few words, so that loads and stores often meet.
+const image = [3, 0, 5, 1, 2, 4]
+
+type Address = Int where 0 <= it < 6
+type Small = Int where 1 <= it <= 4
+
+data Hardware { depths: [Small; 5], hit: Small, miss: Small, lines: Bool, long_lines: Bool }
+
+fn Hardware.queue_depths(self) -> Depths {
+  [operand, index, address, result, reply] = @depths
+  Depths { operand, index, address, result, reply }
+}
+
+fn Hardware.timing(self) -> Timing {
+  Timing {
+    hit: @hit,
+    miss: @hit * @miss * @miss,
+    lines: if @lines { 4 } else { 1 },
+    line_words: if @long_lines { 2 } else { 1 },
+  }
+}
+
+// A piece of work for both streams. Any list of them can run to its end.
+type Job =
+  | add_word(Address)
+  | add_through_pointer(Address)
+  | add_constant(i8)
+  | save_total(Address)
+  | save_where_compute_says(Address)
+  | fetch_idles
+  | compute_idles
+
+// Compute keeps a total in r1.
+fn sources(jobs: [Job]) -> (Text, Text) {
+  add = "take r2; mul r1, r1, 3; add r1, r1, r2"
+  parts = jobs.map(job => match job {
+    :add_word(address) => ("load {address}", "{add}")
+    :add_through_pointer(address) => {
+      ("load_index {address}; take_index r1; and r1, r1, 3; load r1+2", "{add}")
+    }
+    :add_constant(n) => ("send {n}", "{add}")
+    :save_total(address) => ("store {address}", "put r1")
+    :save_where_compute_says(n) => ("take_reply r1; store r1", "put r1; reply {n}")
+    :fetch_idles => ("set r3, 0; set r3, 0; set r3, 0", "")
+    :compute_idles => ("", "set r3, 0; set r3, 0; set r3, 0")
+  })
+
+  (parts.map(part => part.0).join(";"), parts.map(part => part.1).join(";"))
+}
+
+// What the jobs leave in memory if one ordinary processor does them in turn, and the total.
+fn one_at_a_time(jobs: [Job]) -> (List<Int>, Int) {
+  var words = copy image[..], total = 0
+  for job in jobs {
+    match job {
+      :add_word(address) => total = total *% 3 +% words[address]
+      :add_through_pointer(address) => total = total *% 3 +% words[(words[address] & 3) + 2]
+      :add_constant(n) => total = total *% 3 +% Int(n)
+      :save_total(address) | :save_where_compute_says(address) => words[address] = total
+      :fetch_idles | :compute_idles => {}
+    }
+  }
+
+  (words, total)
+}
+
+test "any hardware computes what one processor would" (jobs: List<Job>, hardware: Hardware) {
+  (fetch, compute) = sources(jobs)
+  var machine = Machine.new(
+    program(fetch, :fetch),
+    program(compute, :compute),
+    image,
+    hardware.queue_depths(),
+    hardware.timing(),
+  )
+
+  expect machine.run(cache.max_cycles) == :finished
+  expect (machine.queues.memory.values(), machine.compute.registers[1]) == one_at_a_time(jobs)
+}
+
+// An instruction that's slipped into a program, to put its streams out of step or make them loop.
+data Stray { place: u8, op: Op, d: Small, a: Small, b: Small, n: i8 }
+
+fn with_strays(source: Str, stream: Stream, strays: [Stray]) -> List<Instruction> {
+  var code = copy program(source, stream).code
+  _ = code.pop()
+  for stray in strays.filter(each_one => (each_one.op.owner else stream) == stream) {
+    shape = stray.op.shape
+    n = if shape.has_target { Int(stray.n).floor_mod(code.size + 2) } else { Int(stray.n) % 6 }
+    code.insert(Int(stray.place) % (code.size + 1), Instruction {
+      op: stray.op,
+      d: if shape.has_d { u8(stray.d) } else { 0 },
+      a: if shape.has_a { u8(stray.a - 1) } else { 0 },
+      b: if shape.has_b { u8(stray.b - 1) } else { 0 },
+      n: if shape.has_n { i32(n) } else { 0 },
+    })
+  }
+
+  code
+}
+
+fn expect_like_model(
+  fetch: List<Instruction>,
+  compute: List<Instruction>,
+  hardware: Hardware,
+  limit: Cycle,
+) -> Ending {
+  (depths, timing) = (hardware.queue_depths(), hardware.timing())
+  var model = Model {
+    sides: [Side { code: fetch }, Side { code: compute }],
+    words: copy image[..],
+    depths,
+    timing,
+  }
+
+  var machine = Machine.new(
+    instructions.decode(instructions.encode(fetch), :fetch),
+    instructions.decode(instructions.encode(compute), :compute),
+    image,
+    depths,
+    timing,
+  )
+
+  ending = machine.run(limit)
+  expect ending == model.run(limit) and machine.now == model.now
+  expect machine.queues.memory.values() == model.words
+  expect machine.queues.cache.hits == model.hits
+  expect machine.queues.cache.misses == model.misses.size
+  expect_like_side(machine.fetch, machine.fetch_time, model.sides[0], ending)
+  expect_like_side(machine.compute, machine.compute_time, model.sides[1], ending)
+  ending
+}
+
+fn expect_like_side(actual: Core, time: Timesheet, side: Side, ending: Ending) {
+  expect actual.at == side.at and actual.registers[..] == side.registers
+  if ending is :deadlock | :fault { expect time.latest == side.latest }
+  for activity in Activity.all {
+    expect time.spent(activity) == side.diary.count(done => done == activity)
+  }
+}
+
+test "the machine agrees with the model" (
+  jobs: List<Job>,
+  fetch_strays: List<Stray>,
+  compute_strays: List<Stray>,
+  hardware: Hardware,
+  limit: u8,
+) {
+  (fetch, compute) = sources(jobs)
+  _ = expect_like_model(
+    with_strays(fetch, :fetch, fetch_strays),
+    with_strays(compute, :compute, compute_strays),
+    hardware,
+    each(Int(limit), 600),
+  )
+}
+
+// Generated lists of strays mostly stop a run early, so these runs have few, and go on for longer.
+test "long runs agree with the model, however they end" {
+  set_time_limit(120s)
+  var rng = random.new(1), endings = Set<Ending>()
+  for _ in 0..300 {
+    jobs = List.filled_by(rng.below(40), _ => random_job(edit rng))
+    strays = List.filled_by(rng.below(4), _ => random_stray(edit rng))
+    hardware = Hardware {
+      depths: arrays.map([0; 5], _ => small(edit rng)),
+      hit: small(edit rng),
+      miss: small(edit rng),
+      lines: rng.below(2) == 0,
+      long_lines: rng.below(2) == 0,
+    }
+
+    (fetch, compute) = sources(jobs)
+    endings.add(
+      expect_like_model(
+        with_strays(fetch, :fetch, strays),
+        with_strays(compute, :compute, strays),
+        hardware,
+        600,
+      )
+    )
+  }
+
+  expect endings == Set.of(Ending.all)
+}
+
+fn small(edit rng: random.Rng) -> Small { 1 + rng.below(4) }
+
+fn random_job(edit rng: random.Rng) -> Job {
+  match rng.below(10) {
+    0..=2 => :add_word(rng.below(6))
+    3 => :add_through_pointer(rng.below(6))
+    4 => :add_constant(i8(rng.below(100)))
+    5 | 6 => :save_total(rng.below(6))
+    7 => :save_where_compute_says(rng.below(6))
+    8 => :fetch_idles
+    else => :compute_idles
+  }
+}
+
+fn random_stray(edit rng: random.Rng) -> Stray {
+  Stray {
+    place: u8(rng.below(256)),
+    op: Op.all[rng.below(Op.all.size)],
+    d: small(edit rng),
+    a: small(edit rng),
+    b: small(edit rng),
+    n: i8(rng.below(100)),
+  }
 }
