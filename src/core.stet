@@ -22,13 +22,16 @@ pub fn Core.new(take program: Program) -> Core {
 
 pub fn Core.instruction(self) -> Instruction { @program.code[@at] }
 
+// The value of the next instruction's x, which for a load or a store is its address.
+pub fn Core.x(self) -> Int { @registers[@instruction().b] +% Int(@instruction().n) }
+
 // Runs the next instruction, or else changes nothing and says why it couldn't. The machine's
 // arithmetic is 64-bit two's complement, so it's meant to wrap.
 pub inline fn Core.step(edit self, edit queues: Queues, now: Cycle) -> Activity {
   Instruction { op, d, a, b, n } = @instruction()
   left = @registers[a]
   right = @registers[b]
-  x = right +% Int(n)
+  x = @x()
 
   var activity = Activity.working
   match op {

@@ -3,23 +3,51 @@ import cli
 import io
 import system
 import ./assembly
-import ./instructions { Stream }
+import ./cache { Cycle, Latency, PowerOfTwo, Timing }
+import ./image
+import ./instructions { Program, Stream }
+import ./machine { Machine }
+import ./queues { Depths }
+import ./report
+import ./ring { Depth }
 
 // Emulates a machine whose fetch and compute streams are joined only by bounded queues.
 type Command =
+  | run(fetch: cli.File, compute: cli.File, Run)  // run two byte programs, and print a report
   | assemble(stream: Stream, source: cli.File, Assemble)  // turn text into a byte program
+
+data Run {
+  memory: cli.File?,           // memory's words, in decimal
+  out: cli.File?,              // where to save memory, if the run finishes
+  depth: Depth = 32,           // how many values each queue holds
+  operand_depth: Depth?,       // the same, for the operand queue alone
+  index_depth: Depth?,         // the same, for the index queue alone
+  address_depth: Depth?,       // the same, for the address queue alone
+  result_depth: Depth?,        // the same, for the result queue alone
+  reply_depth: Depth?,         // the same, for the reply queue alone
+  hit: Latency = 4,            // the cycles that memory takes for a word in the cache
+  miss: Latency = 200,         // the cycles that it takes for any other
+  lines: PowerOfTwo = 512,     // how many lines the cache has
+  line_words: PowerOfTwo = 8,  // how many words are in a line
+  max_cycles: Cycle?,          // stop a run that takes longer than this
+} where hit <= miss, "--hit is above --miss"
 
 data Assemble {
   out: cli.File,  // where to save the byte program
 }
 
 Command is cli.Cli
+Run is cli.Cli { memory as "-m --memory", out as "-o --out" }
 Assemble is cli.Cli { out as "-o --out" }
 
 type Failure = bad_input(Text) | lost_output(Text)
 
 fn read_text(file: cli.File) -> Text fails Failure {
   io.read_text(file.path()) catch e { fail :bad_input("{e.unquoted()}") }
+}
+
+fn save(out: cli.File, bytes: [u8]) fails Failure {
+  io.save_or_print(out.path(), add => add(bytes)) catch e { fail :lost_output("{e.unquoted()}") }
 }
 
 fn refuse_to_replace(input: cli.File, out: cli.File) fails Failure {
@@ -33,7 +61,55 @@ fn assemble(stream: Stream, source: cli.File, out: cli.File) -> u8 fails Failure
   refuse_to_replace(source, out)
   text = read_text(source)
   bytes = assembly.assemble(text, stream) catch e { fail :bad_input("{source.text()}: {e}") }
-  io.save_or_print(out.path(), add => add(bytes)) catch e { fail :lost_output("{e.unquoted()}") }
+  save(out, bytes)
+  0
+}
+
+fn read_program(file: cli.File, stream: Stream) -> Program fails Failure {
+  bytes = io.read(file.path()) catch e { fail :bad_input("{e.unquoted()}") }
+  instructions.decode(bytes, stream) catch e { fail :bad_input("{file.text()}: {e}") }
+}
+
+fn read_image(file: cli.File) -> List<Int> fails Failure {
+  text = read_text(file)
+  image.parse(text) catch e { fail :bad_input("{file.text()}: {e}") }
+}
+
+fn Run.depths(self) -> Depths {
+  Depths {
+    operand: @operand_depth else @depth,
+    index: @index_depth else @depth,
+    address: @address_depth else @depth,
+    result: @result_depth else @depth,
+    reply: @reply_depth else @depth,
+  }
+}
+
+fn Run.timing(self) -> Timing {
+  Timing { hit: @hit, miss: @miss, lines: @lines, line_words: @line_words }
+}
+
+fn run(fetch: cli.File, compute: cli.File, options: Run) -> u8 fails Failure {
+  if options.out is some(out) {
+    refuse_to_replace(fetch, out)
+    refuse_to_replace(compute, out)
+    if options.memory is some(file) { refuse_to_replace(file, out) }
+  }
+
+  var emulated = Machine.new(
+    read_program(fetch, :fetch),
+    read_program(compute, :compute),
+    if options.memory is some(file) { read_image(file) } else { [] },
+    options.depths(),
+    options.timing(),
+  )
+
+  ending = emulated.run(options.max_cycles else cache.max_cycles)
+  text = report.text_of(emulated, ending)
+  io.with_stdout(add => add(text)) catch e { fail :lost_output("{e.unquoted()}") }
+  if ending is not :finished { return 1 }
+
+  if options.out is some(out) { save(out, image.text_of(emulated.queues.memory.values())) }
   0
 }
 
@@ -45,6 +121,7 @@ fn main() -> u8 {
   command = cli.read<Command>("sfc") catch e { return cli.report(e) }
   {
     match command {
+      :run(fetch, compute, options) => run(fetch, compute, options)
       :assemble(stream, source, options) => assemble(stream, source, options.out)
     }
   } catch failure {

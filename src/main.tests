@@ -27,3 +27,132 @@ test "assemble saves nothing after a mistake" with scenarios {
     expect run_command("assemble compute a.s --out missing/a.bin").exit_code == 3
   })
 }
+
+// Assembles two programs, whose lines are joined by semicolons, and runs them on the words 10
+// to 13.
+fn run_sources(fetch: Str, compute: Str, options: Str = "") -> CommandResult {
+  write_file("f", assembly.assemble(fetch.replace(";", "\n"), :fetch))
+  write_file("c", assembly.assemble(compute.replace(";", "\n"), :compute))
+  write_file("m", "10 11 12 13")
+  run_command("run f c --memory m {options}")
+}
+
+// The exit code, and the report's first paragraph.
+fn outcome(result: CommandResult) -> (Int, List<Text>) {
+  expect result.stderr == ""
+  (result.exit_code, result.stdout.cut_text("\n\n").0.lines().map(line => "{line}"))
+}
+
+test "a finished run saves memory" with scenarios {
+  with_tool(() => {
+    result = run_sources("load 0; store 3", "take r1; put r1+5", "--out o")
+    expect outcome(result) == (0, ["Finished after 205 cycles."])
+    expect read_file("o") == "10\n11\n12\n15\n"
+  })
+}
+
+test "a deadlock names the queue that each stream is waiting on" with scenarios {
+  with_tool(() => {
+    expect outcome(run_sources("take_reply r1", "take r2", "--out o"))
+      == (
+        1,
+        [
+          "Deadlock after 0 cycles, with no memory request outstanding.",
+          "  fetch is waiting on the reply queue at instruction 0 (take_reply r1): it's empty",
+          "  compute is waiting on the operand queue at instruction 0 (take r2): it's empty",
+        ],
+      )
+
+    expect read_file("o") is none
+    expect outcome(run_sources("set r1, 1; store 2; load r1+1", ""))
+      == (
+        1,
+        [
+          "Deadlock after 2 cycles, with no memory request outstanding.",
+          "  fetch is waiting on the address queue at instruction 2 (load r1+1): "
+            + "a load is behind an unfinished store (word 2)",
+          "  compute has halted",
+        ],
+      )
+  })
+}
+
+test "each queue's depth can be set alone" with scenarios {
+  (queue, fetch, compute) = each(
+    ("operand", "a: send 0; jump a", ""),
+    ("index", "a: load_index 0; jump a", ""),
+    ("address", "a: store 0; jump a", ""),
+    ("result", "", "a: put 0; jump a"),
+    ("reply", "", "a: reply 0; jump a"),
+  )
+
+  with_tool(() => {
+    for options, cycles in Map.of_pairs([("--depth 7", 14), ("--depth 7 --{queue}-depth 3", 6)]) {
+      stdout = run_sources(fetch, compute, "{options} --hit 1 --miss 1").stdout
+      expect stdout.starts_with("Deadlock after {cycles} cycles")
+      expect stdout.contains("is waiting on the {queue} queue at instruction 0")
+    }
+  })
+}
+
+test "the cache's shape can be set" with scenarios {
+  // Word 2 is loaded twice, with word 0 in between. Each load waits for the one before.
+  fetch = "load_index 2; take_index r1; load_index 0; take_index r1; load_index 2; take_index r1"
+  (options, cycles) = each(
+    ("--lines 1 --line-words 4", 37),
+    ("--lines 4 --line-words 1", 65),
+    ("--lines 2 --line-words 1", 93),
+  )
+
+  with_tool(() => {
+    expect outcome(run_sources(fetch, "", "--hit 2 --miss 30 {options}"))
+      == (0, ["Finished after {cycles} cycles."])
+  })
+}
+
+test "the other ways that a run can stop" with scenarios {
+  with_tool(() => {
+    expect outcome(run_sources("load 4", "div r1, r1, 0"))
+      == (
+        1,
+        [
+          "Fault after 1 cycle.",
+          "  fetch used word 4, which is outside memory, at instruction 0 (load 4)",
+          "  compute divided by zero at instruction 0 (div r1, r1, 0)",
+        ],
+      )
+
+    expect outcome(run_sources("store 0; store 1", ""))
+      == (1, ["Unpaired store after 2 cycles: both streams halted with no result for 2 addresses."])
+    expect outcome(run_sources("", "put 1"))
+      == (1, ["Unpaired store after 1 cycle: both streams halted with no address for 1 result."])
+    expect outcome(run_sources("jump 0", "take r1", "--max-cycles 5000"))
+      == (
+        1,
+        [
+          "Stopped by the limit, after 5,000 cycles.",
+          "  fetch is at instruction 0 (jump 0)",
+          "  compute is at instruction 0 (take r1)",
+        ],
+      )
+  })
+}
+
+test "run refuses bad files and options" with scenarios {
+  with_tool(() => {
+    expect run_sources("send 1", "take r1", "--out m")
+      == refused("--out would replace m, which is an input")
+    expect run_command("run c f")
+      == refused("c: instruction 0, at byte 0: only the other stream can do that")
+    write_file("m", "1\ntwo")
+    expect run_command("run f c -m m")
+      == refused("m: line 2: expected a signed 64-bit number, and found `two`")
+    for options in ["--depth 0", "--depth 65537", "--lines 3", "--hit 0", "--hit 9 --miss 8"] {
+      result = run_command("run f c {options}")
+      expect result.exit_code == 2 and result.stdout == ""
+      expect result.stderr.contains(options.cut(' ').0)
+    }
+
+    expect run_command("run f c --out missing/o").exit_code == 3
+  })
+}

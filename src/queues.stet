@@ -10,22 +10,22 @@ import ./ring { Depth, Ring }
 pub type Queue = operand | index | address | result | reply
 
 // What a stream did in a cycle. `queue` is the one that it was waiting on, if any.
-pub table Activity  | queue: Queue? {
-  working           | none
-  operand_full      | :operand
-  operand_empty     | :operand
-  operand_in_flight | :operand
-  index_full        | :index
-  index_empty       | :index
-  index_in_flight   | :index
-  address_full      | :address
-  unfinished_store  | :address
-  result_full       | :result
-  reply_full        | :reply
-  reply_empty       | :reply
-  bad_address       | none
-  zero_divisor      | none
-  halted            | none
+pub table Activity  | queue: Queue? | description: Str {
+  working           | none          | "working"
+  operand_full      | :operand      | "it's full"
+  operand_empty     | :operand      | "it's empty"
+  operand_in_flight | :operand      | "memory hasn't answered"
+  index_full        | :index        | "it's full"
+  index_empty       | :index        | "it's empty"
+  index_in_flight   | :index        | "memory hasn't answered"
+  address_full      | :address      | "it's full"
+  unfinished_store  | :address      | "a load is behind an unfinished store"
+  result_full       | :result       | "it's full"
+  reply_full        | :reply        | "it's full"
+  reply_empty       | :reply        | "it's empty"
+  bad_address       | none          | "using a word outside memory"
+  zero_divisor      | none          | "dividing by zero"
+  halted            | none          | "halted"
 }
 
 pub data Depths { operand: Depth, index: Depth, address: Depth, result: Depth, reply: Depth }

@@ -1,0 +1,44 @@
+// Memory as text: signed 64-bit numbers in decimal, from word 0 on, with spaces or line breaks
+// between them. `#` starts a comment.
+
+must only panic explicitly
+
+pub data NotAWord { line: Int, found: Text }
+
+NotAWord is Shown {
+  fn text(self) -> Text {
+    "line {@line}: expected a signed 64-bit number, and found `{@found}`"
+  }
+}
+
+// How much of a bad word a message repeats.
+const quoted_bytes = 40
+
+pub fn parse(text: Str) -> List<Int> fails NotAWord {
+  var words = List<Int>(), line = 0
+  for whole in text.split('\n') {
+    line += 1
+    for word in whole.cut('#').0.words() {
+      value = word.to_int() else fail NotAWord { line, found: word.first_bytes(quoted_bytes) }
+      words.push(value)
+    }
+  }
+
+  words
+}
+
+// Word n goes on line n + 1.
+pub fn text_of(words: [Int]) -> Text {
+  var text = ""
+  for word in words { text.add("{word}\n") }
+  text
+}
+
+expect parse("1 -2\t+3 # 4\r\n\n5#6") == [1, -2, 3, 5]
+expect parse("") == []
+expect parse("1\n2,3") fails NotAWord { line: 2, found: "2,3" }
+expect parse("9223372036854775808") fails NotAWord { line: 1, .. }
+
+test "a saved image reads back the same" (words: List<Int>) {
+  expect parse(text_of(words)) == words
+}
