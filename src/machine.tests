@@ -2,6 +2,7 @@ import arrays
 import random
 import ./assembly
 import ./instructions { Instruction, Op, Stream }
+import ./lead { Series }
 import ./model { Model, Side }
 
 fn program(source: Str, stream: Stream) -> Program {
@@ -209,9 +210,19 @@ fn expect_like_model(
   expect machine.queues.memory.values() == model.words
   expect machine.queues.cache.hits == model.hits
   expect machine.queues.cache.misses == model.misses.size
+  expect_summary(machine.queues.lead.operands, model.leads.map(measured => measured.0))
+  expect_summary(machine.queues.lead.cycles, model.leads.map(measured => measured.1))
   expect_like_side(machine.fetch, machine.fetch_time, model.sides[0], ending)
   expect_like_side(machine.compute, machine.compute_time, model.sides[1], ending)
   ending
+}
+
+fn expect_summary(series: Series, measured: [Int]) {
+  expect series.count == measured.size and series.most == (measured.max() else 0)
+  if measured.size > 0 {
+    mean = measured.sum().mul_div(10, measured.size, :half_up)
+    expect series.mean_tenths() == mean.map(tenths => i128(tenths))
+  }
 }
 
 fn expect_like_side(actual: Core, time: Timesheet, side: Side, ending: Ending) {

@@ -156,3 +156,43 @@ test "run refuses bad files and options" with scenarios {
     expect run_command("run f c --out missing/o").exit_code == 3
   })
 }
+
+// This is the run that machine.tests works through by hand.
+test "a whole report" with scenarios {
+  with_tool(() => {
+    result = run_sources(
+      "load 0; load 1; store 2; load 2",
+      "take r1; take r2; add r1, r1, r2; put r1; take r3",
+      "--depth 2 --hit 1 --miss 10 --line-words 1",
+    )
+
+    expect result.stdout == """
+      Finished after 25 cycles.
+
+      Fetch's lead   mean  most
+        in operands   1.3     2
+        in cycles     7.0    10
+
+      Fetch                                                                 cycles  share
+        waiting on the address queue: a load is behind an unfinished store      12  48.0%
+        waiting on the operand queue: it's full                                  8  32.0%
+        working                                                                  4  16.0%
+        halted                                                                   1   4.0%
+
+      Compute                                                 cycles  share
+        waiting on the operand queue: memory hasn't answered      11  44.0%
+        waiting on the operand queue: it's empty                   9  36.0%
+        working                                                    5  20.0%
+
+      Queue      depth  peak  passed  left
+        operand      2     2       3     0
+        index        2     0       0     0
+        address      2     1       1     0
+        result       2     1       1     0
+        reply        2     0       0     0
+
+      Memory: 4 words, 1 cache hit, 3 misses.
+
+      """
+  })
+}

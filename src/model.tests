@@ -33,6 +33,9 @@ pub data Model {
   // Every cache miss, as its block and the cycle in which that arrives.
   misses: List<(Int, Int)> = [],
   hits: Int = 0,
+
+  // For each operand that was taken, how many were queued and how old it was.
+  leads: List<(Int, Int)> = [],
 }
 
 pub fn Model.run(edit self, limit: Int) -> Ending {
@@ -121,6 +124,7 @@ fn Model.step(edit self, side: Int) -> Activity {
     :take_operand => {
       if @operands.size == 0 { return :operand_empty }
       if @operands[0].arrives > @now { return :operand_in_flight }
+      @leads.push((@operands.size, @now - @operands[0].requested))
       written = i128(@operands.remove(0).value)
     }
     :take_index => {

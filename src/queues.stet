@@ -4,6 +4,7 @@
 must only panic explicitly
 
 import ./cache { Cache, Cycle, Due, Timing }
+import ./lead { Lead }
 import ./memory { Memory }
 import ./ring { Depth, Ring }
 
@@ -32,7 +33,7 @@ pub data Depths { operand: Depth, index: Depth, address: Depth, result: Depth, r
 
 // A load takes its place in a queue when it's requested, so values leave in the order of their
 // loads even if memory answers in another.
-pub data Loaded { value: Int, requested: Cycle, arrives: Due }
+pub data Loaded { value: Int, requested: Cycle, arrives: Due } where requested <= arrives
 
 pub type Queues {
   pub readonly memory: Memory,
@@ -40,6 +41,7 @@ pub type Queues {
   pub readonly operands: Ring<Loaded>,
   pub readonly indexes: Ring<Loaded>,
   pub readonly replies: Ring<Int>,
+  pub readonly lead: Lead = Lead {},
 
   // When each store that has been paired is due, oldest first.
   pub readonly writes: Ring<Due>,
@@ -75,7 +77,10 @@ pub inline fn Queues.send(edit self, value: Int, now: Cycle) -> Activity {
 pub inline fn Queues.take_operand(edit self, edit register: Int, now: Cycle) -> Activity {
   if @operands.is_empty() { return :operand_empty }
   if @operands.at(0).arrives > now { return :operand_in_flight }
-  register = @operands.pop().value
+  @lead.operands.add(@operands.size())
+  operand = @operands.pop()
+  @lead.cycles.add(now - operand.requested)
+  register = operand.value
   :working
 }
 

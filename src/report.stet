@@ -1,10 +1,24 @@
 // What a run prints.
+import unicode
 import ./assembly
 import ./core { Core }
-import ./machine { Ending, Machine }
-import ./queues { Activity }
+import ./lead { Lead, Series }
+import ./machine { Ending, Machine, Timesheet }
+import ./queues { Activity, Queue, Queues }
+import ./ring { Ring }
 
-pub fn text_of(run: Machine, ending: Ending) -> Text { outcome(run, ending) }
+pub fn text_of(run: Machine, ending: Ending) -> Text {
+  paragraphs = [
+    outcome(run, ending),
+    lead_table(run.queues.lead),
+    time_table("Fetch", run.fetch_time, run.now),
+    time_table("Compute", run.compute_time, run.now),
+    queue_table(run.queues),
+    memory_line(run.queues),
+  ]
+
+  paragraphs.join("\n")
+}
 
 fn outcome(run: Machine, ending: Ending) -> Text {
   after = "after {run.now.with_noun("cycle")}"
@@ -50,4 +64,64 @@ fn status(stream: Core, activity: Activity) -> Text {
 
 fn position(stream: Core) -> Text {
   "at instruction {stream.at} ({assembly.disassemble(stream.instruction())})"
+}
+
+fn lead_table(measured: Lead) -> Text {
+  if measured.operands.count == 0 { return "Compute took no operands.\n" }
+  rows: List<List<Text>> = [
+    ["Fetch's lead", "mean", "most"],
+    lead_row("in operands", measured.operands),
+    lead_row("in cycles", measured.cycles),
+  ]
+
+  unicode.format_table(rows, [:left, :right, :right])
+}
+
+fn lead_row(unit: Str, series: Series) -> List<Text> {
+  mean = series.mean_tenths() else panic("an operand was taken")
+  ["  {unit}", with_one_decimal(mean), series.most.with_commas()]
+}
+
+fn with_one_decimal(tenths: i128) -> Text { "{Int(tenths / 10).with_commas()}.{tenths % 10}" }
+
+// Lists what a stream spent any time on, with the most first.
+fn time_table(title: Str, time: Timesheet, total: Int) -> Text {
+  var rows: List<List<Text>> = [[title, "cycles", "share"]]
+  for activity in Activity.all.sorted_by(each_one => -time.spent(each_one)) {
+    cycles = time.spent(activity)
+    if cycles == 0 { break }
+    waiting = if activity.queue is some(queue) { "waiting on the {queue.name} queue: " } else { "" }
+    share = (i128(cycles) * 2000 + total) / (i128(total) * 2)
+    rows.push([
+      "  {waiting}{activity.description}",
+      cycles.with_commas(),
+      "{with_one_decimal(share)}%",
+    ])
+  }
+
+  unicode.format_table(rows, [:left, :right, :right])
+}
+
+fn queue_table(links: Queues) -> Text {
+  rows: List<List<Text>> = [
+    ["Queue", "depth", "peak", "passed", "left"],
+    queue_row(:operand, links.operands),
+    queue_row(:index, links.indexes),
+    queue_row(:address, links.memory.addresses),
+    queue_row(:result, links.memory.results),
+    queue_row(:reply, links.replies),
+  ]
+
+  unicode.format_table(rows, [:left, :right, :right, :right, :right])
+}
+
+fn queue_row<T: Plain>(queue: Queue, items: Ring<T>) -> List<Text> {
+  counts: List<Int> = [items.depth, items.peak, items.popped, items.size()]
+  ["  {queue.name}"] + counts.map(count => count.with_commas())
+}
+
+fn memory_line(links: Queues) -> Text {
+  hits = links.cache.hits.with_noun("cache hit")
+  misses = links.cache.misses.with_noun("miss", "misses")
+  "Memory: {links.memory.size().with_noun("word")}, {hits}, {misses}.\n"
 }
