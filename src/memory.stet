@@ -7,7 +7,7 @@ import ./ring { Depth, Ring }
 
 // Stores are numbered from 1, in the order that their addresses were queued. Keeping the number of
 // a word's latest store beside its value lets a load check for one without searching the queue.
-type Word { value: Int, last_store: Size }
+type Word { value: Int, last_store: Int }
 
 // A store keeps its slot in both queues until it has finished.
 pub type Memory {
@@ -24,7 +24,7 @@ pub type Memory {
     if word.last_store == 0 {
       word.value == @image[address]
     } else {
-      word.last_store <= @addresses.pushed
+      word.last_store <= @addresses.history.size
         and @addresses.history[word.last_store - 1] == address
         and (word.last_store > @results.popped
           or word.value == @results.history[word.last_store - 1])
@@ -33,7 +33,7 @@ pub type Memory {
 
 pub fn Memory.new(image: [Int], address_depth: Depth, result_depth: Depth) -> Memory {
   claim result.image == image
-  claim result.addresses.pushed == 0 and result.results.pushed == 0
+  claim result.addresses.history.size == 0 and result.results.history.size == 0
 
   Memory {
     words: image.map(value => Word { value, last_store: 0 }),
@@ -51,11 +51,11 @@ pub fn Memory.load(self, address: Size) -> Int? {
 
   // A load waits exactly when its address is still in the queue.
   claim (result is none)
-    == any n in @addresses.popped..@addresses.pushed { @addresses.history[n] == address }
+    == any n in @addresses.popped..@addresses.history.size { @addresses.history[n] == address }
 
   // It's never stale. If the latest store to this address was the nth, it gets the nth result.
   claim if result is some(value) {
-    every n in 0..@addresses.pushed {
+    every n in 0..@addresses.history.size {
       if is_last(@addresses.history, n, address) { value == @results.history[n] }
     }
   }
@@ -76,7 +76,7 @@ pub fn Memory.queue_address(edit self, address: Size) {
   claim @results == old @results and @image == old @image
 
   @addresses.push(address)
-  @words[address].last_store = @addresses.pushed
+  @words[address].last_store = @addresses.popped + @addresses.size
 }
 
 pub fn Memory.queue_result(edit self, value: Int) {
@@ -88,7 +88,7 @@ pub fn Memory.queue_result(edit self, value: Int) {
 }
 
 // The number of unfinished stores that have both an address and a result.
-pub fn Memory.paired(self) -> Size { min(@addresses.size(), @results.size()) }
+pub fn Memory.paired(self) -> Size { min(@addresses.size, @results.size) }
 
 // Writes the oldest result to the oldest address.
 pub fn Memory.finish_store(edit self) {

@@ -3,6 +3,7 @@
 
 must only panic explicitly
 
+import hint
 import ./cache { Cache, Cycle, Due, Timing }
 import ./lead { Lead }
 import ./memory { Memory }
@@ -46,7 +47,7 @@ pub type Queues {
   // When each store that has been paired is due, oldest first.
   pub readonly writes: Ring<Due>,
 }
-  claim @writes.size() == @memory.paired() and @writes.depth == @memory.addresses.depth
+  claim @writes.size == @memory.paired() and @writes.depth() == @memory.addresses.depth()
 
 pub fn Queues.new(image: [Int], depths: Depths, timing: Timing) -> Queues {
   blank = Loaded { value: 0, requested: 0, arrives: 0 }
@@ -77,7 +78,7 @@ pub inline fn Queues.send(edit self, value: Int, now: Cycle) -> Activity {
 pub inline fn Queues.take_operand(edit self, edit register: Int, now: Cycle) -> Activity {
   if @operands.is_empty() { return :operand_empty }
   if @operands.at(0).arrives > now { return :operand_in_flight }
-  @lead.operands.add(@operands.size())
+  @lead.operands.add(@operands.size)
   operand = @operands.pop()
   @lead.cycles.add(now - operand.requested)
   register = operand.value
@@ -116,15 +117,15 @@ pub inline fn Queues.store(edit self, address: Int, now: Cycle) -> Activity {
   if not (0 <= address < @memory.size()) { return :bad_address }
   if @memory.addresses.is_full() { return :address_full }
   @memory.queue_address(address)
-  if @memory.paired() > @writes.size() { @writes.push(@cache.request(address, now)) }
+  if @memory.paired() > @writes.size { @writes.push(@cache.request(address, now)) }
   :working
 }
 
 pub inline fn Queues.put(edit self, value: Int, now: Cycle) -> Activity {
   if @memory.results.is_full() { return :result_full }
   @memory.queue_result(value)
-  if @memory.paired() > @writes.size() {
-    @writes.push(@cache.request(@memory.addresses.at(@writes.size()), now))
+  if @memory.paired() > @writes.size {
+    @writes.push(@cache.request(@memory.addresses.at(@writes.size), now))
   }
 
   :working
@@ -132,10 +133,16 @@ pub inline fn Queues.put(edit self, value: Int, now: Cycle) -> Activity {
 
 // Stores finish in order, so one that's due still waits for those before it.
 pub inline fn Queues.finish_stores(edit self, now: Cycle) {
-  while not @writes.is_empty() and @writes.at(0) <= now {
-    _ = @writes.pop()
-    @memory.finish_store()
-  }
+  while not @writes.is_empty() and @writes.at(0) <= now { @finish_store() }
+}
+
+fn Queues.finish_store(edit self) {
+  require @writes.size > 0
+
+  // If this is inlined, every cycle pays to load and save the rings' fields.
+  hint.no_inline()
+  _ = @writes.pop()
+  @memory.finish_store()
 }
 
 // Returns a later cycle in which memory answers a request, or none if none is outstanding. No store
@@ -155,7 +162,7 @@ pub spec fn Queues.is_idle(self, now: Cycle) -> Bool {
 }
 
 pub spec fn have_arrived(loads: Ring<Loaded>, now: Cycle) -> Bool {
-  every n in loads.popped..loads.pushed { loads.history[n].arrives <= now }
+  every n in loads.popped..loads.history.size { loads.history[n].arrives <= now }
 }
 
 fn earlier(a: Due?, b: Due?) -> Due? {
@@ -170,6 +177,6 @@ fn last_arrival(loads: Ring<Loaded>, now: Cycle) -> Due? {
   claim (result is none) == have_arrived(loads, now)
 
   var last: Due = now
-  for place in 0..loads.size() { last = max(last, loads.at(place).arrives) }
+  for place in 0..loads.size { last = max(last, loads.at(place).arrives) }
   if last > now { last } else { none }
 }

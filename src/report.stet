@@ -36,9 +36,9 @@ fn outcome(run: Machine, ending: Ending) -> Text {
 fn unpaired(run: Machine) -> Text {
   memory = run.queues.memory
   if memory.addresses.is_empty() {
-    "no address for {memory.results.size().with_noun("result")}"
+    "no address for {memory.results.size.with_noun("result")}"
   } else {
-    "no result for {memory.addresses.size().with_noun("address", "addresses")}"
+    "no result for {memory.addresses.size.with_noun("address", "addresses")}"
   }
 }
 
@@ -116,7 +116,7 @@ fn queue_table(links: Queues) -> Text {
 }
 
 fn queue_row<T: Plain>(queue: Queue, items: Ring<T>) -> List<Text> {
-  counts: List<Int> = [items.depth, items.peak, items.popped, items.size()]
+  counts: List<Int> = [items.depth(), items.peak, items.popped, items.size]
   ["  {queue.name}"] + counts.map(count => count.with_commas())
 }
 

@@ -13,7 +13,7 @@ test "a ring agrees with a plain list" (depth: SmallDepth, steps: List<Step>) {
     }
 
     peak = max(peak, model.size)
-    expect List.filled_by(ring.size(), place => ring.at(place)) == model
+    expect List.filled_by(ring.size, place => ring.at(place)) == model
     expect ring.is_full() == (model.size == depth) and ring.peak == peak
   }
 }
