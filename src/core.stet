@@ -5,7 +5,8 @@ must only panic explicitly
 
 import ./cache { Cycle }
 import ./instructions { Instruction, Program, register_count }
-import ./queues { Activity, Queues }
+import ./queues { Activity, Loaded, Queue, Queues }
+import ./ring { Ring }
 
 pub type Core {
   pub readonly program: Program,
@@ -22,12 +23,19 @@ pub fn Core.new(take program: Program) -> Core {
 
 pub fn Core.instruction(self) -> Instruction { @program.code[@at] }
 
+pub fn Core.has_halted(self) -> Bool { @instruction().op is :halt }
+
 // The value of the next instruction's x, which for a load or a store is its address.
 pub fn Core.x(self) -> Int { @registers[@instruction().b] +% Int(@instruction().n) }
 
 // Runs the next instruction, or else changes nothing and says why it couldn't. The machine's
 // arithmetic is 64-bit two's complement, so it's meant to wrap.
 pub inline fn Core.step(edit self, edit queues: Queues, now: Cycle) -> Activity {
+  claim result.queue == (old self).awaited(old queues, now)
+  claim (result is :halted) == (old self).has_halted()
+  claim if result is not :working { self == old self and queues == old queues }
+  claim if (old queues).is_settled(now) { queues.is_settled(now) }
+
   Instruction { op, d, a, b, n } = @instruction()
   left = @registers[a]
   right = @registers[b]
@@ -78,4 +86,26 @@ inline fn Core.go_to(edit self, target: i32) -> Activity {
 
   @at = target
   :working
+}
+
+// The queue that blocks the next instruction, if any does.
+pub spec fn Core.awaited(self, queues: Queues, now: Cycle) -> Queue? {
+  op = @instruction().op
+  if op is :load | :load_index | :store and not (0 <= @x() < queues.memory.size()) { return none }
+  match op {
+    :load | :send if queues.operands.is_full() => :operand
+    :load_index if queues.indexes.is_full() => :index
+    :load | :load_index if queues.memory.load(@x()) is none => :address
+    :store if queues.memory.addresses.is_full() => :address
+    :put if queues.memory.results.is_full() => :result
+    :reply if queues.replies.is_full() => :reply
+    :take_operand if not can_take(queues.operands, now) => :operand
+    :take_index if not can_take(queues.indexes, now) => :index
+    :take_reply if queues.replies.is_empty() => :reply
+    else => none
+  }
+}
+
+pub spec fn can_take(loads: Ring<Loaded>, now: Cycle) -> Bool {
+  loads.size > 0 and loads.history[loads.popped].arrives <= now
 }

@@ -17,10 +17,16 @@ pub type Timesheet {
   cycles: [Int; activity_count] = [0; activity_count],
   pub readonly latest: Activity = :working,
 }
+  claim every spent in @cycles { spent >= 0 }
+
+pub spec fn Timesheet.total(self) -> Int { @cycles.sum() }
 
 pub fn Timesheet.spent(self, activity: Activity) -> Int { @cycles[Int(activity)] }
 
 inline fn Timesheet.add(edit self, activity: Activity, cycles: Cycle) {
+  proved require @total() + cycles <= cache.max_cycles
+  claim @total() == (old self).total() + cycles and @latest == activity
+
   @cycles[Int(activity)] += cycles
   @latest = activity
 }
@@ -33,6 +39,9 @@ pub type Machine {
   pub readonly fetch_time: Timesheet = Timesheet {},
   pub readonly compute_time: Timesheet = Timesheet {},
 }
+  // Each of a stream's cycles is counted once.
+  claim @fetch_time.total() == @now and @compute_time.total() == @now
+  claim @queues.is_settled(@now)
 
 pub fn Machine.new(
   take fetch: Program,
@@ -52,12 +61,27 @@ pub fn Machine.new(
 
 // Runs until the machine stops, or its clock reads `limit`.
 pub fn Machine.run(edit self, limit: Cycle) -> Ending {
+  claim terminates
+  claim never allocates
+
+  // A deadlock is real, and the queues that it names are the ones that block the streams.
+  claim if result is :deadlock { @is_deadlocked() and @names_awaited_queues() }
+
+  // A run that finishes has lost no store.
+  claim if result is :finished {
+    @both_halted()
+      and @queues.is_idle(@now)
+      and @queues.memory.addresses.is_empty()
+      and @queues.memory.results.is_empty()
+  }
+
+  claim if result is :cycle_limit { @now >= limit }
+
   while @now < limit {
     if @advance(limit) is some(ending) { return ending }
   }
 
   // Halting takes no time, so a run may finish just as the clock runs out.
-  @queues.finish_stores(@now)
   if @both_halted() and @queues.next_answer(@now) is none {
     @ending_at_rest()
   } else {
@@ -70,7 +94,11 @@ pub fn Machine.run(edit self, limit: Cycle) -> Ending {
 inline fn Machine.advance(edit self, limit: Cycle) -> Ending? {
   proved require @now < limit
 
-  @queues.finish_stores(@now)
+  // The run stops in the first cycle of a deadlock.
+  claim (result == :deadlock) == (old self).is_deadlocked()
+  claim if result == :deadlock { @is_deadlocked() and @names_awaited_queues() }
+  claim if result is none { @now > old @now }
+
   fetch = @fetch.step(edit @queues, @now)
   compute = @compute.step(edit @queues, @now)
 
@@ -99,15 +127,27 @@ inline fn Machine.spend(edit self, fetch: Activity, compute: Activity, until: Cy
   @fetch_time.add(fetch, until - @now)
   @compute_time.add(compute, until - @now)
   @now = until
+  @queues.finish_stores(@now)
 }
 
-fn Machine.both_halted(self) -> Bool {
-  @fetch.instruction().op is :halt and @compute.instruction().op is :halt
-}
+fn Machine.both_halted(self) -> Bool { @fetch.has_halted() and @compute.has_halted() }
 
 // How the run ends, given that neither stream can work and no request is outstanding.
 fn Machine.ending_at_rest(self) -> Ending {
   if not @both_halted() { return :deadlock }
   memory = @queues.memory
   if memory.addresses.is_empty() and memory.results.is_empty() { :finished } else { :unpaired }
+}
+
+// Neither stream can go on, at least one has work left, and no memory request is outstanding.
+pub spec fn Machine.is_deadlocked(self) -> Bool {
+  (@fetch.has_halted() or @fetch.awaited(@queues, @now) is not none)
+    and (@compute.has_halted() or @compute.awaited(@queues, @now) is not none)
+    and not @both_halted()
+    and @queues.is_idle(@now)
+}
+
+pub spec fn Machine.names_awaited_queues(self) -> Bool {
+  @fetch_time.latest.queue == @fetch.awaited(@queues, @now)
+    and @compute_time.latest.queue == @compute.awaited(@queues, @now)
 }

@@ -24,7 +24,7 @@ pub type Memory {
     if word.last_store == 0 {
       word.value == @image[address]
     } else {
-      word.last_store <= @addresses.history.size
+      0 < word.last_store <= @addresses.history.size
         and @addresses.history[word.last_store - 1] == address
         and (word.last_store > @results.popped
           or word.value == @results.history[word.last_store - 1])

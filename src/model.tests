@@ -39,6 +39,7 @@ pub data Model {
 }
 
 pub fn Model.run(edit self, limit: Int) -> Ending {
+  var has_faulted = false
   loop {
     while @writes_due.size > 0 and @writes_due[0] <= @now {
       _ = @writes_due.remove(0)
@@ -46,6 +47,7 @@ pub fn Model.run(edit self, limit: Int) -> Ending {
       @words[address] = @results.remove(0)
     }
 
+    if has_faulted { return :fault }
     is_outstanding =
       @writes_due.size > 0 or (@operands + @indexes).any(entry => entry.arrives > @now)
     have_halted = @sides.all(side => side.at == side.code.size or side.code[side.at].op is :halt)
@@ -61,7 +63,6 @@ pub fn Model.run(edit self, limit: Int) -> Ending {
 
     for edit side in @sides { side.diary.push(side.latest) }
     @now += 1
-    if has_faulted { return :fault }
   }
 }
 

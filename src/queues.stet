@@ -62,11 +62,25 @@ pub fn Queues.new(image: [Int], depths: Depths, timing: Timing) -> Queues {
 }
 
 pub inline fn Queues.load(edit self, address: Int, now: Cycle) -> Activity {
+  claim if result is :working { queued_word(old @operands, @operands, @memory, address) }
+
   if not (0 <= address < @memory.size()) { return :bad_address }
   if @operands.is_full() { return :operand_full }
   value = @memory.load(address) else return :unfinished_store
   @operands.push(Loaded { value, requested: now, arrives: @cache.request(address, now) })
   :working
+}
+
+// One value was added to the queue, and it's one that memory allows a load to have.
+pub spec fn queued_word(
+  before: Ring<Loaded>,
+  after: Ring<Loaded>,
+  from: Memory,
+  address: Int,
+) -> Bool {
+  0 <= address < from.size()
+    and after.history.size == before.history.size + 1
+    and from.load(address) == after.history[before.history.size].value
 }
 
 pub inline fn Queues.send(edit self, value: Int, now: Cycle) -> Activity {
@@ -86,6 +100,8 @@ pub inline fn Queues.take_operand(edit self, edit register: Int, now: Cycle) -> 
 }
 
 pub inline fn Queues.load_index(edit self, address: Int, now: Cycle) -> Activity {
+  claim if result is :working { queued_word(old @indexes, @indexes, @memory, address) }
+
   if not (0 <= address < @memory.size()) { return :bad_address }
   if @indexes.is_full() { return :index_full }
   value = @memory.load(address) else return :unfinished_store
@@ -133,8 +149,15 @@ pub inline fn Queues.put(edit self, value: Int, now: Cycle) -> Activity {
 
 // Stores finish in order, so one that's due still waits for those before it.
 pub inline fn Queues.finish_stores(edit self, now: Cycle) {
+  claim @is_settled(now)
+  claim if (old self).is_settled(now) { self == old self }
+  claim terminates
+
   while not @writes.is_empty() and @writes.at(0) <= now { @finish_store() }
 }
+
+// Every store that can finish by now has.
+pub spec fn Queues.is_settled(self, now: Cycle) -> Bool { @writes.size == 0 or @writes.at(0) > now }
 
 fn Queues.finish_store(edit self) {
   require @writes.size > 0
@@ -148,7 +171,9 @@ fn Queues.finish_store(edit self) {
 // Returns a later cycle in which memory answers a request, or none if none is outstanding. No store
 // finishes before that cycle, and no value arrives at the front of a queue.
 pub fn Queues.next_answer(self, now: Cycle) -> Due? {
+  proved require @is_settled(now)
   claim (result is none) == @is_idle(now)
+  claim if result is some(answer) { answer > now }
 
   write = if @writes.is_empty() { none } else { some(@writes.at(0)) }
   earlier(write, earlier(front_arrival(@operands, now), front_arrival(@indexes, now)))
@@ -175,6 +200,7 @@ fn front_arrival(loads: Ring<Loaded>, now: Cycle) -> Due? {
 
 fn last_arrival(loads: Ring<Loaded>, now: Cycle) -> Due? {
   claim (result is none) == have_arrived(loads, now)
+  claim if result is some(arrival) { arrival > now }
 
   var last: Due = now
   for place in 0..loads.size { last = max(last, loads.at(place).arrives) }
