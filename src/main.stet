@@ -1,4 +1,7 @@
 // The command line, and all of the program's reading and writing.
+
+must only panic explicitly
+
 import cli
 import io
 import system

@@ -1,5 +1,7 @@
 // These tests run the real main on a simulated machine.
-import server/scenarios { CommandResult, read_file, read_file_bytes, run_command, write_file }
+import server/scenarios {
+  CommandResult, check_all_or_nothing, read_file, read_file_bytes, run_command, write_file,
+}
 
 fn with_tool(scene: fn()) { scenarios.run(main, autostart: false, scene) }
 
@@ -194,5 +196,20 @@ test "a whole report" with scenarios {
       Memory: 4 words, 1 cache hit, 3 misses.
 
       """
+  })
+}
+
+test "the report of a run that takes no time" with scenarios {
+  with_tool(() => {
+    stdout = run_sources("", "").stdout
+    expect stdout.starts_with("Finished after 0 cycles.\n\nCompute took no operands.\n")
+  })
+}
+
+test "whatever fails, saved memory is the old file or the new one" with scenarios {
+  with_tool(() => {
+    expect run_sources("store 0", "put 1").exit_code == 0
+    write_file("o", "old")
+    check_all_or_nothing("run f c --memory m --out o")
   })
 }

@@ -82,7 +82,10 @@ fn lead_row(unit: Str, series: Series) -> List<Text> {
   ["  {unit}", with_one_decimal(mean), series.most.with_commas()]
 }
 
-fn with_one_decimal(tenths: i128) -> Text { "{Int(tenths / 10).with_commas()}.{tenths % 10}" }
+fn with_one_decimal(tenths: i128) -> Text {
+  whole = Int.of(tenths / 10) else panic("a mean is no larger than its largest measurement")
+  "{whole.with_commas()}.{tenths % 10}"
+}
 
 // Lists what a stream spent any time on, with the most first.
 fn time_table(title: Str, time: Timesheet, total: Int) -> Text {
@@ -91,7 +94,7 @@ fn time_table(title: Str, time: Timesheet, total: Int) -> Text {
     cycles = time.spent(activity)
     if cycles == 0 { break }
     waiting = if activity.queue is some(queue) { "waiting on the {queue.name} queue: " } else { "" }
-    share = (i128(cycles) * 2000 + total) / (i128(total) * 2)
+    share = cycles.mul_div(1000, total, :half_up) else panic("these cycles are part of the total")
     rows.push([
       "  {waiting}{activity.description}",
       cycles.with_commas(),
