@@ -60,3 +60,10 @@ test "damaged text is refused, or gives a program that decodes" (position: u8, i
   bytes = assemble(source, :compute) catch _ { return }
   _ = instructions.decode(bytes, :compute)
 }
+
+// The assembler assumes that whatever is left of a line after trimming has a first word.
+test "a line of one character is blank or refused" {
+  byte = u8(each(0..128))
+  is_blank = byte.is_space() or byte == '#'
+  expect (mistake("{Char(byte)}") == "accepted") == is_blank
+}
