@@ -23,3 +23,15 @@ here. README.md gives them. These readings are the ones that the owner may want 
    halted.
 7. No program or memory image crashes the emulator. A bad one is refused, or stops the run, with a
    message that says where.
+
+## Other rules
+- Halting takes no cycle. A fault takes one, in which the other stream still runs.
+- A load that's behind an unfinished store, and whose own queue is full, is counted as waiting for
+  room in its queue.
+- Stores finish in order, so one that hits the cache still waits for an earlier one that missed.
+- A run lasts until its last request is answered, even a load that nobody takes.
+- A run that finishes in exactly `--max-cycles` has finished. One that would be found deadlocked in
+  the next cycle is reported as stopped by the limit.
+- Without `--max-cycles`, a program that loops forever runs until it's interrupted, or until the
+  clock's range of 10^18 cycles is used up.
+- `--out` may not name one of the command's inputs.
