@@ -1,4 +1,3 @@
-import arrays
 import random
 import ./assembly
 import ./instructions { Instruction, Op, Stream }
@@ -256,8 +255,10 @@ test "long runs agree with the model, however they end" {
   for _ in 0..300 {
     jobs = List.filled_by(rng.below(40), _ => random_job(edit rng))
     strays = List.filled_by(rng.below(4), _ => random_stray(edit rng))
+    var depths: [Small; 5] = [1; 5]
+    for edit depth in depths { depth = small(edit rng) }
     hardware = Hardware {
-      depths: arrays.map([0; 5], _ => small(edit rng)),
+      depths,
       hit: small(edit rng),
       miss: small(edit rng),
       lines: rng.below(2) == 0,

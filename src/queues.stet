@@ -3,7 +3,6 @@
 
 must only panic explicitly
 
-import hint
 import ./cache { Cache, Cycle, Due, Timing }
 import ./lead { Lead }
 import ./memory { Memory }
@@ -162,8 +161,6 @@ pub spec fn Queues.is_settled(self, now: Cycle) -> Bool { @writes.size == 0 or @
 fn Queues.finish_store(edit self) {
   require @writes.size > 0
 
-  // If this is inlined, every cycle pays to load and save the rings' fields.
-  hint.no_inline()
   _ = @writes.pop()
   @memory.finish_store()
 }
