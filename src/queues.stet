@@ -7,6 +7,7 @@ import ./cache { Cache, Cycle, Due, Timing }
 import ./lead { Lead }
 import ./memory { Memory }
 import ./ring { Depth, Ring }
+import ./traffic { Channel, Traffic }
 
 pub type Queue = operand | index | address | result | reply
 
@@ -48,7 +49,24 @@ pub type Queues {
 }
   claim @writes.size == @memory.paired() and @writes.depth() == @memory.addresses.depth()
 
+pub spec fn Queues.traffic(self) -> Traffic {
+  Traffic {
+    image: @memory.image,
+    operands: channel(@operands),
+    indexes: channel(@indexes),
+    replies: Channel { sent: @replies.history, taken: @replies.popped },
+    addresses: @memory.addresses.history,
+    results: @memory.results.history,
+  }
+}
+
+pub spec fn channel(loads: Ring<Loaded>) -> Channel {
+  Channel { sent: loads.history.map(loaded => loaded.value), taken: loads.popped }
+}
+
 pub fn Queues.new(image: [Int], depths: Depths, timing: Timing) -> Queues {
+  claim result.traffic() == Traffic { image }
+
   blank = Loaded { value: 0, requested: 0, arrives: 0 }
   Queues {
     memory: Memory.new(image, depths.address, depths.result),
@@ -61,6 +79,12 @@ pub fn Queues.new(image: [Int], depths: Depths, timing: Timing) -> Queues {
 }
 
 pub inline fn Queues.load(edit self, address: Int, now: Cycle) -> Activity {
+  spec was = (old self).traffic()
+  claim if result is :working {
+    was.word(address) is some(word)
+      and @traffic() == Traffic { ..was, operands: was.operands.with_sent(word) }
+  }
+
   claim if result is :working { queued_word(old @operands, @operands, @memory, address) }
 
   if not (0 <= address < @memory.size()) { return :bad_address }
@@ -83,12 +107,23 @@ pub spec fn queued_word(
 }
 
 pub inline fn Queues.send(edit self, value: Int, now: Cycle) -> Activity {
+  spec was = (old self).traffic()
+  claim if result is :working {
+    @traffic() == Traffic { ..was, operands: was.operands.with_sent(value) }
+  }
+
   if @operands.is_full() { return :operand_full }
   @operands.push(Loaded { value, requested: now, arrives: now })
   :working
 }
 
 pub inline fn Queues.take_operand(edit self, edit register: Int, now: Cycle) -> Activity {
+  spec was = (old self).traffic()
+  claim if result is :working {
+    was.operands.oldest() == register
+      and @traffic() == Traffic { ..was, operands: was.operands.without_oldest() }
+  }
+
   if @operands.is_empty() { return :operand_empty }
   if @operands.at(0).arrives > now { return :operand_in_flight }
   @lead.operands.add(@operands.size)
@@ -99,6 +134,12 @@ pub inline fn Queues.take_operand(edit self, edit register: Int, now: Cycle) -> 
 }
 
 pub inline fn Queues.load_index(edit self, address: Int, now: Cycle) -> Activity {
+  spec was = (old self).traffic()
+  claim if result is :working {
+    was.word(address) is some(word)
+      and @traffic() == Traffic { ..was, indexes: was.indexes.with_sent(word) }
+  }
+
   claim if result is :working { queued_word(old @indexes, @indexes, @memory, address) }
 
   if not (0 <= address < @memory.size()) { return :bad_address }
@@ -109,6 +150,12 @@ pub inline fn Queues.load_index(edit self, address: Int, now: Cycle) -> Activity
 }
 
 pub inline fn Queues.take_index(edit self, edit register: Int, now: Cycle) -> Activity {
+  spec was = (old self).traffic()
+  claim if result is :working {
+    was.indexes.oldest() == register
+      and @traffic() == Traffic { ..was, indexes: was.indexes.without_oldest() }
+  }
+
   if @indexes.is_empty() { return :index_empty }
   if @indexes.at(0).arrives > now { return :index_in_flight }
   register = @indexes.pop().value
@@ -116,12 +163,23 @@ pub inline fn Queues.take_index(edit self, edit register: Int, now: Cycle) -> Ac
 }
 
 pub inline fn Queues.reply(edit self, value: Int) -> Activity {
+  spec was = (old self).traffic()
+  claim if result is :working {
+    @traffic() == Traffic { ..was, replies: was.replies.with_sent(value) }
+  }
+
   if @replies.is_full() { return :reply_full }
   @replies.push(value)
   :working
 }
 
 pub inline fn Queues.take_reply(edit self, edit register: Int) -> Activity {
+  spec was = (old self).traffic()
+  claim if result is :working {
+    was.replies.oldest() == register
+      and @traffic() == Traffic { ..was, replies: was.replies.without_oldest() }
+  }
+
   if @replies.is_empty() { return :reply_empty }
   register = @replies.pop()
   :working
@@ -129,6 +187,11 @@ pub inline fn Queues.take_reply(edit self, edit register: Int) -> Activity {
 
 // A write starts as soon as the later of its address and its result is queued.
 pub inline fn Queues.store(edit self, address: Int, now: Cycle) -> Activity {
+  spec was = (old self).traffic()
+  claim if result is :working {
+    @traffic() == Traffic { ..was, addresses: was.addresses + [address] }
+  }
+
   if not (0 <= address < @memory.size()) { return :bad_address }
   if @memory.addresses.is_full() { return :address_full }
   @memory.queue_address(address)
@@ -137,6 +200,11 @@ pub inline fn Queues.store(edit self, address: Int, now: Cycle) -> Activity {
 }
 
 pub inline fn Queues.put(edit self, value: Int, now: Cycle) -> Activity {
+  spec was = (old self).traffic()
+  claim if result is :working {
+    @traffic() == Traffic { ..was, results: was.results + [value] }
+  }
+
   if @memory.results.is_full() { return :result_full }
   @memory.queue_result(value)
   if @memory.paired() > @writes.size {
@@ -148,6 +216,7 @@ pub inline fn Queues.put(edit self, value: Int, now: Cycle) -> Activity {
 
 // Stores finish in order, so one that's due still waits for those before it.
 pub inline fn Queues.finish_stores(edit self, now: Cycle) {
+  claim @traffic() == (old self).traffic()
   claim @is_settled(now)
   claim if (old self).is_settled(now) { self == old self }
   claim terminates
