@@ -7,6 +7,7 @@ import ./cache { Cycle }
 import ./instructions { Instruction, Program, register_count }
 import ./queues { Activity, Loaded, Queue, Queues }
 import ./ring { Ring }
+import ./untimed { Side, traffic_after }
 
 pub type Core {
   pub readonly program: Program,
@@ -15,9 +16,13 @@ pub type Core {
   // The number of the instruction to run next.
   pub readonly at: Size,
 }
-  claim @at < @program.code.size
+  claim @at < @program.code.size and @registers[0] == 0
+
+pub spec fn Core.side(self) -> Side { Side { code: @program.code, registers: @registers, at: @at } }
 
 pub fn Core.new(take program: Program) -> Core {
+  claim result.program == program and result.side() == Side.new(program)
+
   Core { program, registers: [0; register_count], at: 0 }
 }
 
@@ -31,6 +36,20 @@ pub fn Core.x(self) -> Int { @registers[@instruction().b] +% Int(@instruction().
 // Runs the next instruction, or else changes nothing and says why it couldn't. The machine's
 // arithmetic is 64-bit two's complement, so it's meant to wrap.
 pub inline fn Core.step(edit self, edit queues: Queues, now: Cycle) -> Activity {
+  spec side = (old self).side()
+  spec was = (old queues).traffic()
+
+  // It does what the untimed machine would. So a load queues the result of the latest store to its
+  // address, and a take gets the oldest value.
+  claim if result is :working {
+    side.input(was) is some(input)
+      and @side() == side.after(input)
+      and queues.traffic() == traffic_after(was, side.instruction().op, input)
+  }
+
+  claim @program == old @program
+  claim (result is :bad_address) == side.uses_bad_address(was.image.size)
+  claim (result is :zero_divisor) == side.divides_by_zero()
   claim result.queue == (old self).awaited(old queues, now)
   claim (result is :halted) == (old self).has_halted()
   claim if result is not :working { self == old self and queues == old queues }

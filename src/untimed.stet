@@ -1,0 +1,94 @@
+// What two programs mean: a machine with no clock, no cache and no limit on its queues. It's only
+// for claims, and shares no code with the emulator.
+
+import ./instructions { Instruction, Program, register_count }
+import ./traffic { Traffic }
+
+pub spec data Side { code: List<Instruction>, registers: List<Int>, at: Int }
+
+pub spec fn Side.new(program: Program) -> Side {
+  Side { code: program.code, registers: [0; register_count], at: 0 }
+}
+
+pub spec fn Side.instruction(self) -> Instruction { @code.get(@at) else Instruction { op: :halt } }
+
+pub spec fn Side.register(self, number: Int) -> Int { @registers.get(number) else 0 }
+
+pub spec fn Side.x(self) -> Int { Int.wrap(@register(@instruction().b) + @instruction().n) }
+
+pub spec fn Side.has_halted(self) -> Bool { @instruction().op is :halt }
+
+pub spec fn Side.uses_bad_address(self, words: Int) -> Bool {
+  @instruction().op is :load | :load_index | :store and not (0 <= @x() < words)
+}
+
+pub spec fn Side.divides_by_zero(self) -> Bool { @instruction().op is :div | :rem and @x() == 0 }
+
+pub spec fn Side.faults(self, words: Int) -> Bool { @uses_bad_address(words) or @divides_by_zero() }
+
+// The value that the next instruction works on: what it loads or takes, or else its x. It's none if
+// the instruction can't run, for now or for good.
+pub spec fn Side.input(self, queued: Traffic) -> Int? {
+  if @has_halted() or @faults(queued.image.size) { return none }
+  match @instruction().op {
+    :load | :load_index => queued.word(@x())
+    :take_operand => queued.operands.oldest()
+    :take_index => queued.indexes.oldest()
+    :take_reply => queued.replies.oldest()
+    else => @x()
+  }
+}
+
+// The stream, after its next instruction has run on this input.
+pub spec fn Side.after(self, input: Int) -> Side {
+  Instruction { op, d, a, b, n } = @instruction()
+  (left, right) = (@register(a), @register(b))
+  written: Int? = match op {
+    :set | :take_operand | :take_index | :take_reply => input
+    :add => Int.wrap(left + input)
+    :sub => Int.wrap(left - input)
+    :mul => Int.wrap(left * input)
+    :div if input != 0 => Int.wrap(left / input)
+    :rem if input != 0 => left % input
+    :bit_and => left & input
+    :bit_or => left | input
+    :bit_xor => left ^ input
+    :shl => Int.wrap(left << input.floor_mod(64))
+    :shr => left >> input.floor_mod(64)
+    else => none
+  }
+
+  jumps = match op {
+    :jump => true
+    :beq => left == right
+    :bne => left != right
+    :blt => left < right
+    :bge => left >= right
+    else => false
+  }
+
+  Side {
+    code: @code,
+    registers: if written is some(value) and d < @registers.size {
+      @registers.with_item_at(d, value)
+    } else {
+      @registers
+    },
+    at: if jumps { n } else { @at + 1 },
+  }
+}
+
+// The queues, after an instruction has run on this input.
+pub spec fn traffic_after(was: Traffic, op: instructions.Op, input: Int) -> Traffic {
+  match op {
+    :load | :send => Traffic { ..was, operands: was.operands.with_sent(input) }
+    :load_index => Traffic { ..was, indexes: was.indexes.with_sent(input) }
+    :reply => Traffic { ..was, replies: was.replies.with_sent(input) }
+    :store => Traffic { ..was, addresses: was.addresses + [input] }
+    :put => Traffic { ..was, results: was.results + [input] }
+    :take_operand => Traffic { ..was, operands: was.operands.without_oldest() }
+    :take_index => Traffic { ..was, indexes: was.indexes.without_oldest() }
+    :take_reply => Traffic { ..was, replies: was.replies.without_oldest() }
+    else => was
+  }
+}
