@@ -5,8 +5,9 @@ must only panic explicitly
 
 import ./cache { Cycle, Timing }
 import ./core { Core }
-import ./instructions { Program }
+import ./instructions { Program, Stream }
 import ./queues { Activity, Depths, Queues }
+import ./untimed { State }
 
 pub type Ending = finished | unpaired | deadlock | fault | cycle_limit
 
@@ -38,10 +39,27 @@ pub type Machine {
   pub readonly now: Cycle = 0,
   pub readonly fetch_time: Timesheet = Timesheet {},
   pub readonly compute_time: Timesheet = Timesheet {},
+
+  // Which stream ran each instruction so far.
+  pub readonly turns: ProofOnly<List<Stream>> = proof_only([]),
 }
+  // The untimed machine, with the same turns, has the same registers and has queued the same
+  // values. So every load so far got the result of the latest store to its address.
+  claim @state() == @start().after_all(@turns)
+  claim @fetch.program.stream == :fetch and @compute.program.stream == :compute
+
   // Each of a stream's cycles is counted once.
   claim @fetch_time.total() == @now and @compute_time.total() == @now
   claim @queues.is_settled(@now)
+
+pub spec fn Machine.state(self) -> State {
+  State { fetch: @fetch.side(), compute: @compute.side(), queued: @queues.traffic() }
+}
+
+// The programs and the memory that it was given.
+pub spec fn Machine.start(self) -> State {
+  State.new(@fetch.program, @compute.program, @queues.memory.image)
+}
 
 pub fn Machine.new(
   take fetch: Program,
@@ -51,6 +69,7 @@ pub fn Machine.new(
   timing: Timing,
 ) -> Machine {
   require fetch.stream == :fetch, compute.stream == :compute
+  claim result.start() == State.new(fetch, compute, image) and result.turns.size == 0
 
   Machine {
     fetch: Core.new(fetch),
@@ -63,6 +82,9 @@ pub fn Machine.new(
 pub fn Machine.run(edit self, limit: Cycle) -> Ending {
   claim terminates
   claim never allocates
+
+  // However it ends, it has done just what the untimed machine does with the same programs.
+  claim @start() == (old self).start() and @state() == @start().after_all(@turns)
 
   // A deadlock is real, and the queues that it names are the ones that block the streams.
   claim if result is :deadlock { @is_deadlocked() and @names_awaited_queues() }
@@ -98,9 +120,12 @@ inline fn Machine.advance(edit self, limit: Cycle) -> Ending? {
   claim (result == :deadlock) == (old self).is_deadlocked()
   claim if result == :deadlock { @is_deadlocked() and @names_awaited_queues() }
   claim if result is none { @now > old @now }
+  claim @start() == (old self).start()
 
   fetch = @fetch.step(edit @queues, @now)
+  @turns = proof_only(if fetch is :working { @turns + [:fetch] } else { @turns })
   compute = @compute.step(edit @queues, @now)
+  @turns = proof_only(if compute is :working { @turns + [:compute] } else { @turns })
 
   if is_fault(fetch) or is_fault(compute) {
     @spend(fetch, compute, @now + 1)

@@ -1,7 +1,7 @@
 // What two programs mean: a machine with no clock, no cache and no limit on its queues. It's only
 // for claims, and shares no code with the emulator.
 
-import ./instructions { Instruction, Program, register_count }
+import ./instructions { Instruction, Op, Program, Stream, register_count }
 import ./traffic { Traffic }
 
 pub spec data Side { code: List<Instruction>, registers: List<Int>, at: Int }
@@ -79,7 +79,7 @@ pub spec fn Side.after(self, input: Int) -> Side {
 }
 
 // The queues, after an instruction has run on this input.
-pub spec fn traffic_after(was: Traffic, op: instructions.Op, input: Int) -> Traffic {
+pub spec fn traffic_after(was: Traffic, op: Op, input: Int) -> Traffic {
   match op {
     :load | :send => Traffic { ..was, operands: was.operands.with_sent(input) }
     :load_index => Traffic { ..was, indexes: was.indexes.with_sent(input) }
@@ -91,4 +91,34 @@ pub spec fn traffic_after(was: Traffic, op: instructions.Op, input: Int) -> Traf
     :take_reply => Traffic { ..was, replies: was.replies.without_oldest() }
     else => was
   }
+}
+
+pub spec data State { fetch: Side, compute: Side, queued: Traffic }
+
+pub spec fn State.new(fetch: Program, compute: Program, image: [Int]) -> State {
+  State { fetch: Side.new(fetch), compute: Side.new(compute), queued: Traffic { image } }
+}
+
+pub spec fn State.side(self, stream: Stream) -> Side {
+  match stream {
+    :fetch => @fetch
+    :compute => @compute
+  }
+}
+
+// Runs a stream's next instruction, or changes nothing if it can't run.
+pub spec fn State.after(self, stream: Stream) -> State {
+  side = @side(stream)
+  input = side.input(@queued) else return self
+  queued = traffic_after(@queued, side.instruction().op, input)
+  match stream {
+    :fetch => State { ..self, fetch: side.after(input), queued }
+    :compute => State { ..self, compute: side.after(input), queued }
+  }
+}
+
+// The state once the streams have taken these turns, in this order.
+pub spec fn State.after_all(self, turns: [Stream]) -> State {
+  last = turns.last() else return self
+  @after_all(turns[..turns.size - 1]).after(last)
 }
