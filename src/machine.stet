@@ -90,12 +90,7 @@ pub fn Machine.run(edit self, limit: Cycle) -> Ending {
   claim if result is :deadlock { @is_deadlocked() and @names_awaited_queues() }
 
   // A run that finishes has lost no store.
-  claim if result is :finished {
-    @both_halted()
-      and @queues.is_idle(@now)
-      and @queues.memory.addresses.is_empty()
-      and @queues.memory.results.is_empty()
-  }
+  claim if result is :finished { @has_finished() }
 
   claim if result is :cycle_limit { @now >= limit }
 
@@ -162,6 +157,13 @@ fn Machine.ending_at_rest(self) -> Ending {
   if not @both_halted() { return :deadlock }
   memory = @queues.memory
   if memory.addresses.is_empty() and memory.results.is_empty() { :finished } else { :unpaired }
+}
+
+pub spec fn Machine.has_finished(self) -> Bool {
+  @both_halted()
+    and @queues.is_idle(@now)
+    and @queues.memory.addresses.is_empty()
+    and @queues.memory.results.is_empty()
 }
 
 // Neither stream can go on, at least one has work left, and no memory request is outstanding.
