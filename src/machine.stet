@@ -86,13 +86,10 @@ pub fn Machine.run(edit self, limit: Cycle) -> Ending {
   // However it ends, it has done just what the untimed machine does with the same programs.
   claim @start() == (old self).start() and @state() == @start().after_all(@turns)
 
-  // A deadlock is real, and the queues that it names are the ones that block the streams.
-  claim if result is :deadlock { @is_deadlocked() and @names_awaited_queues() }
-
-  // A run that finishes has lost no store.
-  claim if result is :finished { @has_finished() }
-
+  // The ending is true of the machine, and the clock never passes the limit.
+  claim @has_ended(result)
   claim if result is :cycle_limit { @now >= limit }
+  claim old @now <= @now <= max(limit, old @now)
 
   while @now < limit {
     if @advance(limit) is some(ending) { return ending }
@@ -113,8 +110,12 @@ inline fn Machine.advance(edit self, limit: Cycle) -> Ending? {
 
   // The run stops in the first cycle of a deadlock.
   claim (result == :deadlock) == (old self).is_deadlocked()
-  claim if result == :deadlock { @is_deadlocked() and @names_awaited_queues() }
+
+  // It also stops in the first cycle in which either stream tries an instruction that faults.
+  claim (result == :fault) == ((old self).faults(old @fetch) or (old self).faults(old @compute))
+  claim if result is some(ending) { ending is not :cycle_limit and @has_ended(ending) }
   claim if result is none { @now > old @now }
+  claim old @now <= @now <= limit
   claim @start() == (old self).start()
 
   fetch = @fetch.step(edit @queues, @now)
@@ -159,11 +160,46 @@ fn Machine.ending_at_rest(self) -> Ending {
   if memory.addresses.is_empty() and memory.results.is_empty() { :finished } else { :unpaired }
 }
 
+// What each ending says about the machine.
+pub spec fn Machine.has_ended(self, ending: Ending) -> Bool {
+  match ending {
+    :finished => @has_finished()
+    :unpaired =>
+      @is_at_rest() and @queues.memory.addresses.is_empty() != @queues.memory.results.is_empty()
+    :deadlock => @is_deadlocked() and @names_awaited_queues()
+    :fault => @names_real_fault()
+    :cycle_limit => not @is_at_rest()
+  }
+}
+
+// No store was lost.
 pub spec fn Machine.has_finished(self) -> Bool {
-  @both_halted()
-    and @queues.is_idle(@now)
-    and @queues.memory.addresses.is_empty()
-    and @queues.memory.results.is_empty()
+  @is_at_rest() and @queues.memory.addresses.is_empty() and @queues.memory.results.is_empty()
+}
+
+pub spec fn Machine.is_at_rest(self) -> Bool {
+  @fetch.has_halted() and @compute.has_halted() and @queues.is_idle(@now)
+}
+
+pub spec fn Machine.faults(self, stream: Core) -> Bool {
+  stream.side().faults(@queues.memory.size())
+}
+
+// A stream is blamed, and any that is has stopped at an instruction with the fault that's recorded.
+pub spec fn Machine.names_real_fault(self) -> Bool {
+  (fetch, compute) = (@fetch_time.latest, @compute_time.latest)
+  (fetch is :bad_address | :zero_divisor or compute is :bad_address | :zero_divisor)
+    and @is_fair_to(@fetch, fetch)
+    and @is_fair_to(@compute, compute)
+}
+
+pub spec fn Machine.is_fair_to(self, stream: Core, recorded: Activity) -> Bool {
+  match recorded {
+    :bad_address => stream.side().uses_bad_address(@queues.memory.size())
+    :zero_divisor => stream.side().divides_by_zero()
+    :halted => stream.side().has_halted()
+    else => true
+  }
 }
 
 // Neither stream can go on, at least one has work left, and no memory request is outstanding.
@@ -177,4 +213,6 @@ pub spec fn Machine.is_deadlocked(self) -> Bool {
 pub spec fn Machine.names_awaited_queues(self) -> Bool {
   @fetch_time.latest.queue == @fetch.awaited(@queues, @now)
     and @compute_time.latest.queue == @compute.awaited(@queues, @now)
+    and (@fetch_time.latest is :halted) == @fetch.has_halted()
+    and (@compute_time.latest is :halted) == @compute.has_halted()
 }
