@@ -93,6 +93,22 @@ fn Run.timing(self) -> Timing {
 }
 
 fn run(fetch: cli.File, compute: cli.File, options: Run) -> u8 fails Failure {
+  // Only a run that finishes exits with 0, and a deadlock's report is what's printed.
+  claim if succeeds {
+    any Machine.run(stopped, _) returned how {
+      result == (if how is :finished { 0 } else { 1 })
+        and (how is not :deadlock
+          or io.printed() is some(shown) and report.deadlock_text(stopped).is_prefix_of(shown))
+    }
+  }
+
+  // What's saved is the memory of a run that finished.
+  claim before save(_, bytes) {
+    any Machine.run(stopped, _) returned :finished {
+      stopped.has_finished() and bytes == image.text_of(stopped.queues.memory.values())
+    }
+  }
+
   if options.out is some(out) {
     refuse_to_replace(fetch, out)
     refuse_to_replace(compute, out)

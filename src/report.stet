@@ -8,6 +8,10 @@ import ./queues { Activity, Queue, Queues }
 import ./ring { Ring }
 
 pub fn text_of(run: Machine, ending: Ending) -> Text {
+  proved require run.has_ended(ending)
+  claim first_word(ending).is_prefix_of(result)
+  claim if ending is :deadlock { deadlock_text(run).is_prefix_of(result) }
+
   paragraphs = [
     outcome(run, ending),
     lead_table(run.queues.lead),
@@ -20,7 +24,41 @@ pub fn text_of(run: Machine, ending: Ending) -> Text {
   paragraphs.join("\n")
 }
 
+spec fn first_word(ending: Ending) -> [u8] {
+  match ending {
+    :finished => "Finished "
+    :unpaired => "Unpaired "
+    :deadlock => "Deadlock "
+    :fault => "Fault "
+    :cycle_limit => "Stopped "
+  }
+}
+
+// Names the queue that blocks each stream. That's worked out here from the stream's next
+// instruction and the queues, and not from what the run recorded.
+pub spec fn deadlock_text(run: Machine) -> [u8] {
+  "Deadlock after {run.now.with_noun("cycle")}, with no memory request outstanding.\n"
+    + ("  fetch " + blocked_status(run, run.fetch, run.fetch_time.latest) + "\n")
+    + ("  compute " + blocked_status(run, run.compute, run.compute_time.latest) + "\n")
+}
+
+spec fn blocked_status(run: Machine, stream: Core, activity: Activity) -> [u8] {
+  queue = stream.awaited(run.queues, run.now) else return "has halted"
+  name = match queue {
+    :operand => "operand"
+    :index => "index"
+    :address => "address"
+    :result => "result"
+    :reply => "reply"
+  }
+
+  "is waiting on the " + name + " queue {position(stream)}: {reason(stream, activity)}"
+}
+
 fn outcome(run: Machine, ending: Ending) -> Text {
+  proved require run.has_ended(ending)
+  claim if ending is :deadlock { result == deadlock_text(run) }
+
   after = "after {run.now.with_noun("cycle")}"
   match ending {
     :finished => "Finished {after}.\n"
@@ -50,8 +88,7 @@ fn last_activities(run: Machine) -> Text {
 fn status(stream: Core, activity: Activity) -> Text {
   at = position(stream)
   if activity.queue is some(queue) {
-    word = if activity is :unfinished_store { " (word {stream.x()})" } else { "" }
-    return "is waiting on the {queue.name} queue {at}: {activity.description}{word}"
+    return "is waiting on the {queue.name} queue {at}: {reason(stream, activity)}"
   }
 
   match activity {
@@ -60,6 +97,11 @@ fn status(stream: Core, activity: Activity) -> Text {
     :halted => "has halted"
     else => "is {at}"
   }
+}
+
+fn reason(stream: Core, activity: Activity) -> Text {
+  word = if activity is :unfinished_store { " (word {stream.x()})" } else { "" }
+  "{activity.description}{word}"
 }
 
 fn position(stream: Core) -> Text {
