@@ -47,7 +47,14 @@ pub inline fn Core.step(edit self, edit queues: Queues, now: Cycle) -> Activity 
       and queues.traffic() == traffic_after(was, side.instruction().op, input)
   }
 
-  claim @program == old @program
+  // A load never runs while a store to its address is unfinished, and no instruction finishes one.
+  spec stores = (old queues).memory.addresses
+  claim if result is :working and side.instruction().op is :load | :load_index {
+    every n in stores.popped..stores.history.size { stores.history[n] != side.x() }
+  }
+
+  claim queues.delays_new_writes(old queues, now)
+  claim @program == old @program and queues.depths() == (old queues).depths()
   claim (result is :bad_address) == side.uses_bad_address(was.image.size)
   claim (result is :zero_divisor) == side.divides_by_zero()
   claim result.queue == (old self).awaited(old queues, now)

@@ -50,7 +50,12 @@ pub type Machine {
 
   // Each of a stream's cycles is counted once.
   claim @fetch_time.total() == @now and @compute_time.total() == @now
-  claim @queues.is_settled(@now)
+
+  // Stores finish when they're due, and no sooner.
+  claim @queues.is_settled(@now) and @queues.finished_none_early(@now)
+
+  // No queue's depth ever changes.
+  claim every method { @queues.depths() == (old @queues).depths() }
 
 pub spec fn Machine.state(self) -> State {
   State { fetch: @fetch.side(), compute: @compute.side(), queued: @queues.traffic() }
@@ -70,6 +75,7 @@ pub fn Machine.new(
 ) -> Machine {
   require fetch.stream == :fetch, compute.stream == :compute
   claim result.start() == State.new(fetch, compute, image) and result.turns.size == 0
+  claim result.queues.depths() == depths
 
   Machine {
     fetch: Core.new(fetch),
@@ -144,6 +150,7 @@ fn is_fault(activity: Activity) -> Bool { activity is :bad_address | :zero_divis
 
 inline fn Machine.spend(edit self, fetch: Activity, compute: Activity, until: Cycle) {
   proved require @now <= until
+  claim @now == until
 
   @fetch_time.add(fetch, until - @now)
   @compute_time.add(compute, until - @now)

@@ -48,6 +48,18 @@ pub type Queues {
   pub readonly writes: Ring<Due>,
 }
   claim @writes.size == @memory.paired() and @writes.depth() == @memory.addresses.depth()
+  claim @writes.popped == @memory.addresses.popped
+  claim every method { @depths() == (old self).depths() }
+
+pub spec fn Queues.depths(self) -> Depths {
+  Depths {
+    operand: @operands.depth(),
+    index: @indexes.depth(),
+    address: @memory.addresses.depth(),
+    result: @memory.results.depth(),
+    reply: @replies.depth(),
+  }
+}
 
 pub spec fn Queues.traffic(self) -> Traffic {
   Traffic {
@@ -65,7 +77,7 @@ pub spec fn channel(loads: Ring<Loaded>) -> Channel {
 }
 
 pub fn Queues.new(image: [Int], depths: Depths, timing: Timing) -> Queues {
-  claim result.traffic() == Traffic { image }
+  claim result.traffic() == Traffic { image } and result.depths() == depths
 
   blank = Loaded { value: 0, requested: 0, arrives: 0 }
   Queues {
@@ -192,6 +204,8 @@ pub inline fn Queues.store(edit self, address: Int, now: Cycle) -> Activity {
     @traffic() == Traffic { ..was, addresses: was.addresses + [address] }
   }
 
+  claim @delays_new_writes(old self, now)
+
   if not (0 <= address < @memory.size()) { return :bad_address }
   if @memory.addresses.is_full() { return :address_full }
   @memory.queue_address(address)
@@ -205,6 +219,8 @@ pub inline fn Queues.put(edit self, value: Int, now: Cycle) -> Activity {
     @traffic() == Traffic { ..was, results: was.results + [value] }
   }
 
+  claim @delays_new_writes(old self, now)
+
   if @memory.results.is_full() { return :result_full }
   @memory.queue_result(value)
   if @memory.paired() > @writes.size {
@@ -214,9 +230,26 @@ pub inline fn Queues.put(edit self, value: Int, now: Cycle) -> Activity {
   :working
 }
 
+// No store has finished since `before`, and one that has been paired since then takes at least
+// memory's shorter latency.
+pub spec fn Queues.delays_new_writes(self, before: Queues, now: Cycle) -> Bool {
+  @writes.popped == before.writes.popped
+    and before.writes.history.is_prefix_of(@writes.history)
+    and every n in before.writes.history.size..@writes.history.size {
+      @writes.history[n] >= now + before.cache.least_latency()
+    }
+}
+
+// Every store that has finished was due by now.
+pub spec fn Queues.finished_none_early(self, now: Cycle) -> Bool {
+  every n in 0..@writes.popped { @writes.history[n] <= now }
+}
+
 // Stores finish in order, so one that's due still waits for those before it.
 pub inline fn Queues.finish_stores(edit self, now: Cycle) {
   claim @traffic() == (old self).traffic()
+  claim @writes.history == old @writes.history
+  claim if (old self).finished_none_early(now) { @finished_none_early(now) }
   claim @is_settled(now)
   claim if (old self).is_settled(now) { self == old self }
   claim terminates
