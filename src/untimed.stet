@@ -7,7 +7,7 @@ import ./traffic { Traffic }
 pub spec data Side { code: List<Instruction>, registers: List<Int>, at: Int }
 
 pub spec fn Side.new(program: Program) -> Side {
-  Side { code: program.code, registers: [0; register_count], at: 0 }
+  Side { code: program.code, registers: List.filled(register_count, 0), at: 0 }
 }
 
 pub spec fn Side.instruction(self) -> Instruction { @code.get(@at) else Instruction { op: :halt } }
