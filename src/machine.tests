@@ -3,6 +3,7 @@ import ./assembly
 import ./instructions { Instruction, Op, Stream }
 import ./lead { Series }
 import ./model { Model, Side }
+import ./report
 
 fn program(source: Str, stream: Stream) -> Program {
   instructions.decode(assembly.assemble(source.replace(";", "\n"), stream), stream)
@@ -182,6 +183,21 @@ fn with_strays(source: Str, stream: Stream, strays: [Stray]) -> List<Instruction
   code
 }
 
+fn machine_on(
+  fetch: [Instruction],
+  compute: [Instruction],
+  depths: Depths,
+  timing: Timing,
+) -> Machine {
+  Machine.new(
+    instructions.decode(instructions.encode(fetch), :fetch),
+    instructions.decode(instructions.encode(compute), :compute),
+    image,
+    depths,
+    timing,
+  )
+}
+
 fn expect_like_model(
   fetch: List<Instruction>,
   compute: List<Instruction>,
@@ -196,14 +212,7 @@ fn expect_like_model(
     timing,
   }
 
-  var machine = Machine.new(
-    instructions.decode(instructions.encode(fetch), :fetch),
-    instructions.decode(instructions.encode(compute), :compute),
-    image,
-    depths,
-    timing,
-  )
-
+  var machine = machine_on(fetch, compute, depths, timing)
   ending = machine.run(limit)
   expect ending == model.run(limit) and machine.now == model.now
   expect machine.queues.memory.values() == model.words
@@ -213,7 +222,23 @@ fn expect_like_model(
   expect_summary(machine.queues.lead.cycles, model.leads.map(measured => measured.1))
   expect_like_side(machine.fetch, machine.fetch_time, model.sides[0], ending)
   expect_like_side(machine.compute, machine.compute_time, model.sides[1], ending)
+
+  text = report.text_of(machine, ending)
+  expect_printed_time(text, "Fetch", model.sides[0].diary)
+  expect_printed_time(text, "Compute", model.sides[1].diary)
   ending
+}
+
+// A stream's table has one row for each thing that it did, and so accounts for all of its cycles.
+fn expect_printed_time(text: Str, title: Str, diary: [Activity]) {
+  paragraph = text.cut_text("\n\n{title}  ").1 else panic("the report has no table for {title}")
+  rows = paragraph.cut_text("\n\n").0.lines()[1..].map(row => row.words().list().join(" "))
+  expect rows.size == Set.of(diary).size
+  for activity in Set.of(diary) {
+    waiting = if activity.queue is some(queue) { "waiting on the {queue.name} queue: " } else { "" }
+    cycles = diary.count(done => done == activity).with_commas()
+    expect rows.any(row => row.starts_with("{waiting}{activity.description} {cycles} "))
+  }
 }
 
 fn expect_summary(series: Series, measured: [Int]) {
@@ -253,30 +278,56 @@ test "long runs agree with the model, however they end" {
   set_time_limit(120s)
   var rng = random.new(1), endings = Set<Ending>()
   for _ in 0..300 {
-    jobs = List.filled_by(rng.below(40), _ => random_job(edit rng))
-    strays = List.filled_by(rng.below(4), _ => random_stray(edit rng))
-    var depths: [Small; 5] = [1; 5]
-    for edit depth in depths { depth = small(edit rng) }
-    hardware = Hardware {
-      depths,
-      hit: small(edit rng),
-      miss: small(edit rng),
-      lines: rng.below(2) == 0,
-      long_lines: rng.below(2) == 0,
-    }
-
-    (fetch, compute) = sources(jobs)
-    endings.add(
-      expect_like_model(
-        with_strays(fetch, :fetch, strays),
-        with_strays(compute, :compute, strays),
-        hardware,
-        600,
-      )
-    )
+    (fetch, compute) = random_programs(edit rng)
+    endings.add(expect_like_model(fetch, compute, random_hardware(edit rng), 600))
   }
 
   expect endings == Set.of(Ending.all)
+}
+
+// What's proved about timing needs a run that finishes. This covers the others that come to rest.
+test "timing neither causes nor cures a deadlock" {
+  set_time_limit(120s)
+  var rng = random.new(2), endings = Set<Ending>()
+  for _ in 0..200 {
+    (fetch, compute) = random_programs(edit rng)
+    hardware = random_hardware(edit rng)
+    depths = hardware.queue_depths()
+    var first = machine_on(fetch, compute, depths, hardware.timing())
+    ending = first.run(600)
+    if ending is :fault | :cycle_limit { continue }
+
+    endings.add(ending)
+    var second = machine_on(fetch, compute, depths, random_hardware(edit rng).timing())
+    expect second.run(600 * 2 * 64) == ending  // Each instruction may now wait for a miss.
+    expect second.fetch == first.fetch and second.compute == first.compute
+    expect second.queues.memory.values() == first.queues.memory.values()
+    if ending is :deadlock {
+      expect second.fetch_time.latest == first.fetch_time.latest
+      expect second.compute_time.latest == first.compute_time.latest
+    }
+  }
+
+  expect endings == Set.of([Ending.finished, :unpaired, :deadlock])
+}
+
+fn random_programs(edit rng: random.Rng) -> (List<Instruction>, List<Instruction>) {
+  jobs = List.filled_by(rng.below(40), _ => random_job(edit rng))
+  strays = List.filled_by(rng.below(4), _ => random_stray(edit rng))
+  (fetch, compute) = sources(jobs)
+  (with_strays(fetch, :fetch, strays), with_strays(compute, :compute, strays))
+}
+
+fn random_hardware(edit rng: random.Rng) -> Hardware {
+  var depths: [Small; 5] = [1; 5]
+  for edit depth in depths { depth = small(edit rng) }
+  Hardware {
+    depths,
+    hit: small(edit rng),
+    miss: small(edit rng),
+    lines: rng.below(2) == 0,
+    long_lines: rng.below(2) == 0,
+  }
 }
 
 fn small(edit rng: random.Rng) -> Small { 1 + rng.below(4) }

@@ -79,6 +79,78 @@ test "a deadlock names the queue that each stream is waiting on" with scenarios 
   })
 }
 
+test "a deadlock says why each queue blocks its stream" with scenarios {
+  (fetch, compute, fetch_line, compute_line) = each(
+    (
+      "a: send 0; jump a",
+      "a: put 1; jump a",
+      "operand queue at instruction 0 (send 0): it's full",
+      "result queue at instruction 0 (put 1): it's full",
+    ),
+    (
+      "a: store 0; jump a",
+      "a: reply 1; jump a",
+      "address queue at instruction 0 (store 0): it's full",
+      "reply queue at instruction 0 (reply 1): it's full",
+    ),
+    (
+      "a: load_index 0; jump a",
+      "take r1",
+      "index queue at instruction 0 (load_index 0): it's full",
+      "operand queue at instruction 0 (take r1): it's empty",
+    ),
+    (
+      "take_index r1",
+      "take r1",
+      "index queue at instruction 0 (take_index r1): it's empty",
+      "operand queue at instruction 0 (take r1): it's empty",
+    ),
+    (
+      "store 3; load_index 3",
+      "take r1",
+      "address queue at instruction 1 (load_index 3): "
+        + "a load is behind an unfinished store (word 3)",
+      "operand queue at instruction 0 (take r1): it's empty",
+    ),
+  )
+
+  with_tool(() => {
+    (exit_code, lines) = outcome(run_sources(fetch, compute))
+    expect exit_code == 1 and lines.size == 3
+    expect lines[1] == "  fetch is waiting on the {fetch_line}"
+    expect lines[2] == "  compute is waiting on the {compute_line}"
+  })
+}
+
+test "a fault blames only the stream that has it, and saves nothing" with scenarios {
+  (fetch, compute, fetch_line, compute_line) = each(
+    (
+      "store -1",
+      "set r1, 1; put r1",
+      "used word -1, which is outside memory, at instruction 0 (store -1)",
+      "is at instruction 1 (put r1)",
+    ),
+    (
+      "load_index 4",
+      "",
+      "used word 4, which is outside memory, at instruction 0 (load_index 4)",
+      "has halted",
+    ),
+    (
+      "take_reply r1",
+      "rem r1, r1, r2",
+      "is waiting on the reply queue at instruction 0 (take_reply r1): it's empty",
+      "divided by zero at instruction 0 (rem r1, r1, r2)",
+    ),
+  )
+
+  with_tool(() => {
+    expect outcome(run_sources(fetch, compute, "--out o"))
+      == (1, ["Fault after 1 cycle.", "  fetch {fetch_line}", "  compute {compute_line}"])
+    expect read_file("o") is none
+  })
+}
+
 test "each queue's depth can be set alone" with scenarios {
   (queue, fetch, compute) = each(
     ("operand", "a: send 0; jump a", ""),
@@ -196,6 +268,26 @@ test "a whole report" with scenarios {
       Memory: 4 words, 1 cache hit, 3 misses.
 
       """
+  })
+}
+
+test "each queue's figures are in its own row" with scenarios {
+  with_tool(() => {
+    result = run_sources(
+      "send 1; send 2; send 3; load_index 0; load_index 1; take_index r1; "
+        + "store 0; store 1; store 2; take_reply r1",
+      "take r1; put r1; reply 1; reply 2; reply 3; reply 4",
+      "--operand-depth 5 --index-depth 6 --address-depth 7 --result-depth 8 --reply-depth 9",
+    )
+
+    expect result.stdout.contains("""
+      Queue      depth  peak  passed  left
+        operand      5     2       1     2
+        index        6     2       1     1
+        address      7     3       1     2
+        result       8     1       1     0
+        reply        9     4       1     3
+      """)
   })
 }
 
