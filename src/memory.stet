@@ -88,7 +88,11 @@ pub fn Memory.queue_result(edit self, value: Int) {
 }
 
 // The number of unfinished stores that have both an address and a result.
-pub fn Memory.paired(self) -> Size { min(@addresses.size, @results.size) }
+pub fn Memory.paired(self) -> Size {
+  claim result == min(@addresses.history.size, @results.history.size) - @addresses.popped
+
+  min(@addresses.size, @results.size)
+}
 
 // Writes the oldest result to the oldest address.
 pub fn Memory.finish_store(edit self) {

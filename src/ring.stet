@@ -44,9 +44,17 @@ pub fn Ring.new(depth: Depth, blank: T) -> Ring<T> {
 
 pub fn Ring.depth(self) -> Depth { @slots.size }
 
-pub fn Ring.is_empty(self) -> Bool { @size == 0 }
+pub fn Ring.is_empty(self) -> Bool {
+  claim result == (@popped == @history.size)
 
-pub fn Ring.is_full(self) -> Bool { @size == @depth() }
+  @size == 0
+}
+
+pub fn Ring.is_full(self) -> Bool {
+  claim result == (@history.size - @popped == @slots.size)
+
+  @size == @depth()
+}
 
 // Returns the item that has `place` others before it.
 pub fn Ring.at(self, place: Size) -> T {
