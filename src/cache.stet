@@ -32,6 +32,7 @@ pub type Cache {
   pub readonly hits: Size,
   pub readonly misses: Size,
 } where lines.size.is_power_of_two()
+  claim every method { @hit == old @hit and @miss == old @miss }
 
 pub fn Cache.new(timing: Timing) -> Cache {
   Cache {

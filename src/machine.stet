@@ -76,6 +76,7 @@ pub fn Machine.new(
   require fetch.stream == :fetch, compute.stream == :compute
   claim result.start() == State.new(fetch, compute, image) and result.turns.size == 0
   claim result.queues.depths() == depths
+  claim result.queues.cache.least_latency() == min(timing.hit, timing.miss)
 
   Machine {
     fetch: Core.new(fetch),

@@ -103,6 +103,7 @@ fn run(fetch: cli.File, compute: cli.File, options: Run) -> u8 fails Failure {
   }
 
   // What's saved is the memory of a run that finished.
+  claim never uses files except [files.read, save]
   claim before save(_, bytes) {
     any Machine.run(stopped, _) returned :finished {
       stopped.has_finished() and bytes == image.text_of(stopped.queues.memory.values())
