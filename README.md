@@ -110,23 +110,46 @@ If both streams are blocked with no memory request outstanding, the run stops:
 
 ## What's proved
 
-- A load never overtakes an unfinished store to the same address. The value that it queues is the
-  result that was paired with the latest store there, or the word's first value if there was none.
+These hold for all programs, memories, depths and timings. The proofs start from the decoded programs
+and words that `Machine.new` is given. Several compare the emulator with src/untimed.stet, a short
+description of the instructions with no clock, cache or depths, so read that as part of them.
+
+- Every instruction that a run carries out does what that description says. A `load` or `load_index`
+  queues the result of the latest store to its address, or the word's first value if there was none.
+  `send`, `store`, `put` and `reply` queue their X, and a take gets the oldest value, unchanged.
+- A load never runs while a store to its address is unfinished. A store doesn't finish until it's
+  due, which is at least the cache's shorter latency after it was paired.
 - The nth result is written to the nth address, in order, and no other word changes. A run that
-  finishes leaves no address or result behind.
-- A queue gives its values back in order and never holds more than its depth. Running the machine
-  allocates nothing.
+  finishes leaves no address or result behind, and each word has the result of its latest store.
+- Timing never changes what a finished run computes. Two finished runs of the same programs and
+  memory have the same words and registers, whatever their latencies, caches and depths. If one run
+  finishes, no other meets a fault or an unpaired store. With shallower queues it may deadlock.
+- A queue gives its values back in order, keeps the depth that it was given, and never holds more
+  than that. Running the machine allocates nothing.
 - If a cycle starts with both streams blocked, or one blocked and the other halted, and no memory
-  request is outstanding, the machine stops there. It calls nothing else a deadlock, and the queues
-  that it records are the ones that block the streams. Printing their names is only tested.
+  request is outstanding, the machine stops there. It calls nothing else a deadlock. What the command
+  prints names the queue that blocks each stream, or says that the stream has halted.
+- The machine stops in the first cycle in which a stream divides by zero or uses a word outside
+  memory. It calls nothing else a fault, and a stream that it blames is at such an instruction.
+- A run ends with an unpaired store only if both streams have halted, no request is outstanding, and
+  addresses or results are left with no partners. The clock never passes its limit, and a run is only
+  stopped by the limit if it has reached it with something left to do.
+- The report's first word is the way that the run ended. `run` exits with 0, or saves memory, only if
+  the run finished, and the words that it saves are that run's.
 - Each stream's counted cycles add up to the length of the run.
 - The program's own code can't index out of range or overflow, except in a count of more than 2^56
-  events. It checks four assumptions as it runs, three in the report and one in the assembler.
+  events.
+
+Four assumptions are checked as it runs, three in the report and one in the assembler.
 
 ## What's only tested
 
-What each instruction does, the timing (the emulator skips over cycles in which both streams wait),
-which reason a cycle is counted under and the lead are compared with a plain cycle-by-cycle model,
-on generated programs. Generated jobs must also leave the same memory as one ordinary processor
-would, at various depths and latencies. The file formats, the assembler and the report's text have
-tests of their own, and the example is checked against a direct calculation on 125,000 atoms.
+- The exact timing (the emulator skips over cycles in which both streams wait), which reason a cycle
+  is counted under, the rows of the report's two time tables and the lead are compared with a plain
+  cycle-by-cycle model, on generated programs.
+- With the same depths, timing neither causes nor cures a deadlock, on generated programs. Generated
+  jobs must also leave the same memory as one ordinary processor would.
+- The rest of the report's text has tests of its own. That includes the instruction and the reason
+  that follow a queue's name in a deadlock, and the lines about a fault or an unpaired store.
+- So do the assembler, reading and writing the file formats, and passing the files and options to the
+  machine. The example is checked against a direct calculation on 125,000 atoms.
