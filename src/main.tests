@@ -231,6 +231,19 @@ test "run refuses bad files and options" with scenarios {
   })
 }
 
+test "a comment ends at a lone CR" with scenarios {
+  with_tool(() => {
+    write_file("a.s", "# Adds one.\rput r2+1\r")
+    expect run_command("assemble compute a.s --out a.bin") == CommandResult {}
+    expect read_file_bytes("a.bin") == [0x31, 0, 0, 2, 1, 0, 0, 0]
+
+    write_file("empty", "")
+    write_file("m", "1 2 # first\r3 4\n5 6\n")
+    expect run_command("run empty empty --memory m --out o").exit_code == 0
+    expect read_file("o") == "1\n2\n3\n4\n5\n6\n"
+  })
+}
+
 // This is the run that machine.tests works through by hand.
 test "a whole report" with scenarios {
   with_tool(() => {
