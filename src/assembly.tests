@@ -61,6 +61,37 @@ test "damaged text is refused, or gives a program that decodes" (position: u8, i
   _ = instructions.decode(bytes, :compute)
 }
 
+data WrittenLine { put: i32?, comment: Text?, end: LineEnd }
+
+table LineEnd | text: Str {
+  lf          | "\n"
+  cr_lf       | "\r\n"
+  cr          | "\r"
+}
+
+test "every instruction is assembled, however its line ends" (written: List<WrittenLine>) {
+  var source = "", code = List<Instruction>()
+  for line in written {
+    if line.put is some(n) {
+      source.add("put {n}")
+      code.push(Instruction { op: :put, n })
+    }
+
+    if line.comment is some(comment) {
+      source.add("#{comment.replace("\n", "").replace("\r", "")}")
+    }
+
+    source.add(line.end.text)
+  }
+
+  expect assemble(source, :compute) == instructions.encode(code)
+}
+
+test "a mistake's line is the one that an editor shows" {
+  end = each(LineEnd.all).text
+  expect mistake("halt # one{end}{end}halt{end}fly{end}") == "line 4: there's no instruction `fly`"
+}
+
 // The assembler assumes that whatever is left of a line after trimming has a first word.
 test "a line of one character is blank or refused" {
   byte = u8(each(0..128))
