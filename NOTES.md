@@ -34,5 +34,6 @@ here. README.md gives them. These readings are the ones that the owner may want 
   the next cycle is reported as stopped by the limit.
 - Without `--max-cycles`, a program that loops forever runs until it's interrupted, or until the
   clock's range of 10^18 cycles is used up.
-- A comment in a memory file or in assembly runs to the next LF. A lone CR doesn't end it.
+- In a memory file or in assembly, a line ends with LF, CR LF or a lone CR, and a comment ends with
+  it.
 - `--out` may not name one of the command's inputs.

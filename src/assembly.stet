@@ -4,6 +4,7 @@
 //         bne r1, r0, next
 
 import ./instructions { Instruction, Op, Register, Stream }
+import ./lines { Line, Lines }
 
 pub data Mistake { line: Int, message: Text }
 
@@ -19,9 +20,8 @@ data Statement { line: Int, text: Str }
 // Returns a stream's byte program.
 pub fn assemble(source: Str, stream: Stream) -> List<u8> fails Mistake {
   var statements = List<Statement>(), labels = Map<Text, Size>()
-  for index, whole in source.lines() {
-    line = index + 1
-    var text = whole.cut('#').0.trim()
+  for Line { number: line, content } in Lines.new(source.trim_prefix("\u{feff}")) {
+    var text = content.trim()
     while text.cut(':') is (label, some(rest)) {
       if not is_label(label) { fail Mistake { line, message: "`{label}` can't be a label" } }
       if labels.has(label) {

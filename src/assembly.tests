@@ -36,6 +36,7 @@ test "a mistake is reported with its line" {
   expect mistake("a:\na: halt") == "line 2: `a` is already a label"
   expect mistake("1a: halt") == "line 1: `1a` can't be a label"
   expect mistake("put r1-2147483648") == "accepted"
+  expect mistake("\u{feff}halt") == "accepted"
   expect mistake("put r1+-1") == "line 1: expected a signed 32-bit number, and found `+-1`"
   expect mistake("put 2147483648")
     == "line 1: expected a signed 32-bit number, and found `2147483648`"

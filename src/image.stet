@@ -3,6 +3,8 @@
 
 must only panic explicitly
 
+import ./lines { Lines }
+
 pub data NotAWord { line: Int, found: Text }
 
 NotAWord is Shown {
@@ -15,11 +17,11 @@ NotAWord is Shown {
 const quoted_bytes = 40
 
 pub fn parse(text: Str) -> List<Int> fails NotAWord {
-  var words = List<Int>(), line = 0
-  for whole in text.split('\n') {
-    line += 1
-    for word in whole.cut('#').0.words() {
-      value = word.to_int() else fail NotAWord { line, found: word.first_bytes(quoted_bytes) }
+  var words = List<Int>()
+  for line in Lines.new(text) {
+    for word in line.content.words() {
+      value = word.to_int()
+        else fail NotAWord { line: line.number, found: word.first_bytes(quoted_bytes) }
       words.push(value)
     }
   }
