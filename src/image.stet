@@ -38,6 +38,7 @@ pub fn text_of(words: [Int]) -> Text {
 
 expect parse("1 -2\t+3 # 4\r\n\n5#6") == [1, -2, 3, 5]
 expect parse("") == []
+expect parse("\u{feff}1 2") == [1, 2]
 expect parse("1\n2,3") fails NotAWord { line: 2, found: "2,3" }
 expect parse("9223372036854775808") fails NotAWord { line: 1, .. }
 
