@@ -35,5 +35,5 @@ here. README.md gives them. These readings are the ones that the owner may want 
 - Without `--max-cycles`, a program that loops forever runs until it's interrupted, or until the
   clock's range of 10^18 cycles is used up.
 - In a memory file or in assembly, a line ends with LF, CR LF or a lone CR, and a comment ends with
-  it.
+  it. A byte-order mark at the start of the file is skipped.
 - `--out` may not name one of the command's inputs.

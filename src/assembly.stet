@@ -20,7 +20,7 @@ data Statement { line: Int, text: Str }
 // Returns a stream's byte program.
 pub fn assemble(source: Str, stream: Stream) -> List<u8> fails Mistake {
   var statements = List<Statement>(), labels = Map<Text, Size>()
-  for Line { number: line, content } in Lines.new(source.trim_prefix("\u{feff}")) {
+  for Line { number: line, content } in Lines.new(source) {
     var text = content.trim()
     while text.cut(':') is (label, some(rest)) {
       if not is_label(label) { fail Mistake { line, message: "`{label}` can't be a label" } }

@@ -8,7 +8,8 @@ pub data Line { number: Size, content: Str }
 
 pub type Lines { rest: Str?, count: Size = 0 }
 
-pub fn Lines.new(text: Str) -> Lines { Lines { rest: text } }
+// Some editors begin a file with a byte-order mark, which isn't part of its first line.
+pub fn Lines.new(text: Str) -> Lines { Lines { rest: text.trim_prefix("\u{feff}") } }
 
 pub Lines is Iterator {
   fn next(edit self) -> Line? {
