@@ -244,6 +244,29 @@ test "a comment ends at a lone CR" with scenarios {
   })
 }
 
+// The opcode of `load_index` is `#`, so this program looks like one long comment.
+test "a byte program isn't taken for text" with scenarios {
+  with_tool(() => {
+    write_file("a.s", "load_index 0\n")
+    expect run_command("assemble fetch a.s --out a.bin") == CommandResult {}
+    not_text = refused("a.bin: line 1: it isn't UTF-8 text")
+    expect run_command("assemble fetch a.bin --out a.s") == not_text
+    expect read_file("a.s") == "load_index 0\n"
+
+    write_file("empty", "")
+    expect run_command("run empty empty --memory a.bin") == not_text
+  })
+}
+
+test "a file that isn't UTF-8 is refused with its line" with scenarios {
+  command = each("run empty empty --memory latin1", "assemble fetch latin1 --out o")
+  with_tool(() => {
+    write_file("empty", "")
+    write_file("latin1", concat(["# Lengths are\n# in ", [u8(0xc5)], "\n\n"]))
+    expect run_command(command) == refused("latin1: line 2: it isn't UTF-8 text")
+  })
+}
+
 // This is the run that machine.tests works through by hand.
 test "a whole report" with scenarios {
   with_tool(() => {
