@@ -267,6 +267,21 @@ test "a file that isn't UTF-8 is refused with its line" with scenarios {
   })
 }
 
+test "a byte that text can't have is found, even in a comment" (
+  comments: List<Text>,
+  after: List<u8>,
+) with scenarios {
+  command = each("run empty empty --memory m --out o", "assemble fetch m --out o")
+  bad_byte = u8(each(0x00, 0xff))
+  before = comments.map(comment => "#{comment.bytes.percent_encode()}\n").join("")
+  with_tool(() => {
+    write_file("empty", "")
+    write_file("m", concat([before, "#", [bad_byte], after]))
+    expect run_command(command) == refused("m: line {comments.size + 1}: it isn't UTF-8 text")
+    expect read_file("o") is none
+  })
+}
+
 // This is the run that machine.tests works through by hand.
 test "a whole report" with scenarios {
   with_tool(() => {
