@@ -36,4 +36,5 @@ here. README.md gives them. These readings are the ones that the owner may want 
   clock's range of 10^18 cycles is used up.
 - In a memory file or in assembly, a line ends with LF, CR LF or a lone CR, and a comment ends with
   it. A byte-order mark at the start of the file is skipped.
+- Those files have to be UTF-8 with no zero byte, even in their comments.
 - `--out` may not name one of the command's inputs.

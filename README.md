@@ -140,7 +140,7 @@ description of the instructions with no clock, cache or depths, so read that as 
 - The program's own code can't index out of range or overflow, except in a count of more than 2^56
   events.
 
-Four assumptions are checked as it runs, three in the report and one in the assembler.
+Five assumptions are checked as it runs, three in the report and two in reading text.
 
 ## What's only tested
 

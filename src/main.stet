@@ -9,6 +9,7 @@ import ./assembly
 import ./cache { Cycle, Latency, PowerOfTwo, Timing }
 import ./image
 import ./instructions { Program, Stream }
+import ./lines
 import ./machine { Machine }
 import ./queues { Depths }
 import ./report
@@ -45,8 +46,13 @@ Assemble is cli.Cli { out as "-o --out" }
 
 type Failure = bad_input(Text) | lost_output(Text)
 
+fn read_bytes(file: cli.File) -> List<u8> fails Failure {
+  io.read(file.path()) catch e { fail :bad_input("{e.unquoted()}") }
+}
+
 fn read_text(file: cli.File) -> Text fails Failure {
-  io.read_text(file.path()) catch e { fail :bad_input("{e.unquoted()}") }
+  bytes = read_bytes(file)
+  lines.into_text(bytes) catch e { fail :bad_input("{file.text()}: {e}") }
 }
 
 fn save(out: cli.File, bytes: [u8]) fails Failure {
@@ -69,7 +75,7 @@ fn assemble(stream: Stream, source: cli.File, out: cli.File) -> u8 fails Failure
 }
 
 fn read_program(file: cli.File, stream: Stream) -> Program fails Failure {
-  bytes = io.read(file.path()) catch e { fail :bad_input("{e.unquoted()}") }
+  bytes = read_bytes(file)
   instructions.decode(bytes, stream) catch e { fail :bad_input("{file.text()}: {e}") }
 }
 
