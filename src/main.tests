@@ -212,6 +212,20 @@ test "the other ways that a run can stop" with scenarios {
   })
 }
 
+test "a deadlock that begins just as the limit is reached names its queues" with scenarios {
+  with_tool(() => {
+    expect outcome(run_sources("load 0; take_reply r1", "", "--max-cycles 200"))
+      == (
+        1,
+        [
+          "Deadlock after 200 cycles, with no memory request outstanding.",
+          "  fetch is waiting on the reply queue at instruction 1 (take_reply r1): it's empty",
+          "  compute has halted",
+        ],
+      )
+  })
+}
+
 test "run refuses bad files and options" with scenarios {
   with_tool(() => {
     expect run_sources("send 1", "take r1", "--out m")
