@@ -176,7 +176,7 @@ pub spec fn Machine.has_ended(self, ending: Ending) -> Bool {
       @is_at_rest() and @queues.memory.addresses.is_empty() != @queues.memory.results.is_empty()
     :deadlock => @is_deadlocked() and @names_awaited_queues()
     :fault => @names_real_fault()
-    :cycle_limit => not @is_at_rest()
+    :cycle_limit => not @is_at_rest() and not @is_deadlocked()
   }
 }
 

@@ -285,6 +285,24 @@ test "long runs agree with the model, however they end" {
   expect endings == Set.of(Ending.all)
 }
 
+test "a limit stops only a run that would take longer" {
+  set_time_limit(120s)
+  var rng = random.new(3), endings = Set<Ending>()
+  for _ in 0..200 {
+    (fetch, compute) = random_programs(edit rng)
+    hardware = random_hardware(edit rng)
+    start = machine_on(fetch, compute, hardware.queue_depths(), hardware.timing())
+    var roomy = copy start, exact = copy start, short = copy start
+    ending = roomy.run(600)
+    endings.add(ending)
+    expect exact.run(roomy.now) == ending
+    expect report.text_of(exact, ending) == report.text_of(roomy, ending)
+    if roomy.now > 0 { expect short.run(roomy.now - 1) == :cycle_limit }
+  }
+
+  expect endings == Set.of(Ending.all)
+}
+
 // What's proved about timing needs a run that finishes. This covers the others that come to rest.
 test "timing neither causes nor cures a deadlock" {
   set_time_limit(120s)

@@ -55,11 +55,16 @@ pub fn Model.run(edit self, limit: Int) -> Ending {
       return if @addresses.size + @results.size == 0 { :finished } else { :unpaired }
     }
 
-    if @now == limit { return :cycle_limit }
+    // Finding a deadlock takes no time, so the limit only takes back a cycle that would be counted.
+    at_limit = if @now == limit { some(copy self) } else { none }
     for side in 0..2 { @sides[side].latest = @step(side) }
     has_faulted = @sides.any(side => side.latest is :bad_address | :zero_divisor)
     has_worked = @sides.any(side => side.latest is :working)
     if not (has_faulted or has_worked or is_outstanding) { return :deadlock }
+    if at_limit is some(stopped) {
+      self = stopped
+      return :cycle_limit
+    }
 
     for edit side in @sides { side.diary.push(side.latest) }
     @now += 1
