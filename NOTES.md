@@ -30,8 +30,8 @@ here. README.md gives them. These readings are the ones that the owner may want 
   room in its queue.
 - Stores finish in order, so one that hits the cache still waits for an earlier one that missed.
 - A run lasts until its last request is answered, even a load that nobody takes.
-- A run that finishes in exactly `--max-cycles` has finished. One that would be found deadlocked in
-  the next cycle is reported as stopped by the limit.
+- `--max-cycles` only stops a run that would take longer. One that finishes or deadlocks after
+  exactly that many cycles is reported as it would be with no limit.
 - Without `--max-cycles`, a program that loops forever runs until it's interrupted, or until the
   clock's range of 10^18 cycles is used up.
 - In a memory file or in assembly, a line ends with LF, CR LF or a lone CR, and a comment ends with

@@ -114,6 +114,25 @@ inline fn Core.go_to(edit self, target: i32) -> Activity {
   :working
 }
 
+// Whether `step` would have to wait, found without running anything.
+pub fn Core.is_blocked(self, queues: Queues, now: Cycle) -> Bool {
+  claim result == (@awaited(queues, now) is not none)
+
+  match @instruction().op {
+    :load | :load_index | :store if not (0 <= @x() < queues.memory.size()) => false
+    :load => queues.operands.is_full() or queues.memory.load(@x()) is none
+    :load_index => queues.indexes.is_full() or queues.memory.load(@x()) is none
+    :send => queues.operands.is_full()
+    :store => queues.memory.addresses.is_full()
+    :put => queues.memory.results.is_full()
+    :reply => queues.replies.is_full()
+    :take_operand => queues.operands.is_empty() or queues.operands.at(0).arrives > now
+    :take_index => queues.indexes.is_empty() or queues.indexes.at(0).arrives > now
+    :take_reply => queues.replies.is_empty()
+    else => false
+  }
+}
+
 // The queue that blocks the next instruction, if any does.
 pub spec fn Core.awaited(self, queues: Queues, now: Cycle) -> Queue? {
   op = @instruction().op

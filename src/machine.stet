@@ -98,22 +98,27 @@ pub fn Machine.run(edit self, limit: Cycle) -> Ending {
   claim if result is :cycle_limit { @now >= limit }
   claim old @now <= @now <= max(limit, old @now)
 
-  while @now < limit {
+  // Halting and finding a deadlock take no time, so a run may end just as the clock runs out.
+  while @now < limit or @is_stuck() {
     if @advance(limit) is some(ending) { return ending }
   }
 
-  // Halting takes no time, so a run may finish just as the clock runs out.
-  if @both_halted() and @queues.next_answer(@now) is none {
-    @ending_at_rest()
-  } else {
-    :cycle_limit
-  }
+  :cycle_limit
+}
+
+// Neither stream can ever work again, and no memory request is outstanding.
+fn Machine.is_stuck(self) -> Bool {
+  claim result == (@is_at_rest() or @is_deadlocked())
+
+  (@fetch.has_halted() or @fetch.is_blocked(@queues, @now))
+    and (@compute.has_halted() or @compute.is_blocked(@queues, @now))
+    and @queues.next_answer(@now) is none
 }
 
 // Runs one cycle. If neither stream could work in it, this also skips the cycles up to memory's
 // next answer, since they'd all be the same.
 inline fn Machine.advance(edit self, limit: Cycle) -> Ending? {
-  proved require @now < limit
+  proved require @now < limit or @is_at_rest() or @is_deadlocked()
 
   // The run stops in the first cycle of a deadlock.
   claim (result == :deadlock) == (old self).is_deadlocked()
@@ -122,7 +127,7 @@ inline fn Machine.advance(edit self, limit: Cycle) -> Ending? {
   claim (result == :fault) == ((old self).faults(old @fetch) or (old self).faults(old @compute))
   claim if result is some(ending) { ending is not :cycle_limit and @has_ended(ending) }
   claim if result is none { @now > old @now }
-  claim old @now <= @now <= limit
+  claim old @now <= @now <= max(limit, old @now)
   claim @start() == (old self).start()
 
   fetch = @fetch.step(edit @queues, @now)
