@@ -98,8 +98,14 @@ pub fn Machine.run(edit self, limit: Cycle) -> Ending {
   claim if result is :cycle_limit { @now >= limit }
   claim old @now <= @now <= max(limit, old @now)
 
+  // It stops at the first cycle that has an ending.
+  claim every Machine.advance returned ending { ending is none or ending == result }
+  claim before Machine.advance { Machine.advance never returned some(_) }
+
   // Halting and finding a deadlock take no time, so a run may end just as the clock runs out.
   while @now < limit or @is_stuck() {
+    invariant every Machine.advance returned ending { ending is none }
+
     if @advance(limit) is some(ending) { return ending }
   }
 

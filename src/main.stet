@@ -116,6 +116,9 @@ fn run(fetch: cli.File, compute: cli.File, options: Run) -> u8 fails Failure {
     }
   }
 
+  // If it exits with 0, memory was saved where --out says.
+  claim if succeeds and result == 0 and options.out is some(out) { save(out) returned _ }
+
   if options.out is some(out) {
     refuse_to_replace(fetch, out)
     refuse_to_replace(compute, out)
@@ -144,6 +147,10 @@ fn report_error(exit_code: u8, message: Str) -> u8 {
 }
 
 fn main() -> u8 {
+  // A run's exit code is passed on, and a bad input or lost output never exits with 0.
+  claim every run returned exit_code { result == exit_code }
+  claim if run failed _ { result == 2 or result == 3 }
+
   command = cli.read<Command>("sfc") catch e { return cli.report(e) }
   {
     match command {
