@@ -10,6 +10,16 @@ here. README.md gives them. These readings are the ones that the owner may want 
   streams, since nothing can wake it.
 - **What if both halt, and an address or a result has no partner?** The run fails, since a store was
   lost. Unread loads and replies are only counted, since fetching past the end of a list is normal.
+- **Should a deadlock name every queue that's in a load's way?** A load that's behind an unfinished
+  store, and whose own queue is full, only names its own queue. A deeper queue then doesn't cure the
+  deadlock, and just reveals the store.
+- **Should a stream that can never be woken stop the run, if the other is still looping?** It
+  doesn't, since only one is blocked. Without `--max-cycles` that runs on, and Ctrl-C prints no
+  report.
+- **Should the report make way for `--out /dev/stdout`?** Both go to standard output, the report
+  first, so that can't be piped into another run. The report could go to standard error instead.
+- **Should `jump +2` be refused?** It goes to instruction 2, though it may look like a jump of two
+  instructions forward.
 
 ## Rules that must always hold
 1. A load never overtakes an unfinished store to the same address.

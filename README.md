@@ -58,6 +58,7 @@ only if the run finishes.
 | 1 | A deadlock, a fault, an unpaired store or `--max-cycles`. The report says which |
 | 2 | A bad option or input file |
 | 3 | Output couldn't be written |
+| 141 | The report was piped to a program that had already quit. Memory isn't saved |
 
 ## The machine
 
@@ -133,9 +134,10 @@ description of the instructions with no clock, cache or depths, so read that as 
   memory. It calls nothing else a fault, and a stream that it blames is at such an instruction.
 - A run ends with an unpaired store only if both streams have halted, no request is outstanding, and
   addresses or results are left with no partners. The clock never passes its limit, and a run is only
-  stopped by the limit if it has reached it with something left to do.
+  stopped by the limit if it has reached it with something left to do, and isn't deadlocked.
 - The report's first word is the way that the run ended. `run` exits with 0, or saves memory, only if
-  the run finished, and the words that it saves are that run's.
+  the run finished, and the words that it saves are that run's. With `--out`, it exits with 0 only
+  after saving them.
 - Each stream's counted cycles add up to the length of the run.
 - The program's own code can't index out of range or overflow, except in a count of more than 2^56
   events.
@@ -144,9 +146,9 @@ Five assumptions are checked as it runs, three in the report and two in reading 
 
 ## What's only tested
 
-- The exact timing (the emulator skips over cycles in which both streams wait), which reason a cycle
-  is counted under, the rows of the report's two time tables and the lead are compared with a plain
-  cycle-by-cycle model, on generated programs.
+- The report's figures are compared with a plain cycle-by-cycle model, on generated programs. That
+  covers how long each load and store takes, the cache's hits and misses, the skipping of cycles in
+  which both streams wait, the reason that each cycle is counted under, and the lead.
 - With the same depths, timing neither causes nor cures a deadlock, on generated programs. Generated
   jobs must also leave the same memory as one ordinary processor would.
 - The rest of the report's text has tests of its own. That includes the instruction and the reason
