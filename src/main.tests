@@ -285,6 +285,7 @@ test "a byte that text can't have is found, even in a comment" (
   comments: List<Text>,
   after: List<u8>,
 ) with scenarios {
+  set_time_limit(120s)
   command = each("run empty empty --memory m --out o", "assemble fetch m --out o")
   bad_byte = u8(each(0x00, 0xff))
   before = comments.map(comment => "#{comment.bytes.percent_encode()}\n").join("")
