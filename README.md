@@ -146,7 +146,7 @@ Five assumptions are checked as it runs, three in the report and two in reading 
 
 ## What's only tested
 
-- The report's figures are compared with a plain cycle-by-cycle model, on generated programs. That
+- The exact timing is compared with a plain cycle-by-cycle model, on generated programs. That
   covers how long each load and store takes, the cache's hits and misses, the skipping of cycles in
   which both streams wait, the reason that each cycle is counted under, and the lead.
 - With the same depths, timing neither causes nor cures a deadlock, on generated programs. Generated
