@@ -66,6 +66,15 @@ pub fn Memory.load(self, address: Size) -> Int? {
   if word.last_store > @addresses.popped { none } else { word.value }
 }
 
+// Returns how many unfinished stores are ahead of the latest one to this address.
+pub fn Memory.latest_store(self, address: Size) -> Size {
+  proved require address < @size() and @load(address) is none
+  claim result < @addresses.size
+    and is_last(@addresses.history, @addresses.popped + result, address)
+
+  @words[address].last_store - 1 - @addresses.popped
+}
+
 spec fn is_last(addresses: [Size], n: Int, address: Int) -> Bool {
   addresses[n] == address and every later in n + 1..addresses.size { addresses[later] != address }
 }

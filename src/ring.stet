@@ -16,7 +16,7 @@ pub type Ring<T: Plain> {
   // The largest that `size` has been.
   pub readonly peak: Count,
 
-  // Every item that was ever pushed. The first `popped` of them have left.
+  // Every item that was ever pushed, as it was last set. The first `popped` of them have left.
   pub readonly history: ProofOnly<List<T>>,
 } where head < slots.size <= max_depth, size <= slots.size
   claim @size <= @peak <= @slots.size and @history.size == @popped + @size
@@ -75,6 +75,17 @@ pub fn Ring.push(edit self, item: T) {
   @peak = max(@peak, @size + 1)
   @size += 1
   @history = proof_only(@history + [item])
+}
+
+// Replaces the item that has `place` others before it.
+pub fn Ring.set(edit self, place: Size, item: T) {
+  require place < @size
+  claim @history == (old @history).with_item_at(@popped + place, item)
+  claim @popped == old @popped and @depth() == (old self).depth() and @peak == old @peak
+  claim never allocates
+
+  @slots[@slot(place)] = item
+  @history = proof_only(@history.with_item_at(@popped + place, item))
 }
 
 pub fn Ring.pop(edit self) -> T {

@@ -1,4 +1,4 @@
-type Step = push(Int) | pop
+type Step = push(Int) | set(u8, Int) | pop
 type SmallDepth = Int where 1 <= it <= 5
 
 test "a ring agrees with a plain list" (depth: SmallDepth, steps: List<Step>) {
@@ -8,6 +8,10 @@ test "a ring agrees with a plain list" (depth: SmallDepth, steps: List<Step>) {
       :push(item) => if not ring.is_full() {
         ring.push(item)
         model.push(item)
+      }
+      :set(place, item) => if not ring.is_empty() {
+        ring.set(Int(place) % ring.size, item)
+        model[Int(place) % model.size] = item
       }
       :pop => if not ring.is_empty() { expect ring.pop() == model.remove(0) }
     }

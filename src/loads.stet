@@ -1,0 +1,117 @@
+// The operand queue or the index queue. A load takes its place when it runs, so values leave in the
+// order of their loads, even if they arrive in another.
+
+must only panic explicitly
+
+import ./cache { Cache, Cycle, Due, Latency }
+import ./memory { Memory }
+import ./ring { Depth, Ring }
+
+// Loads are numbered from 1, in the order that they were queued. Those that await one result form a
+// chain, so that the result can reach them without a search of the queue. `earlier` is the number
+// of the next load in that chain, or 0 at its end.
+pub type Answer =
+  | direct(value: Int, arrives: Due)  // It was read from memory, or sent.
+  | forwarded(value: Int, arrives: Due)
+  | awaited(word: Size, earlier: Size)  // The store has no result yet.
+
+pub data Loaded { requested: Cycle, answer: Answer }
+  where answer.arrives() is none or answer.arrives() is some(due) and requested <= due
+
+// It's none until the result is queued.
+pub fn Answer.arrives(self) -> Due? {
+  match self {
+    :direct(_, due) | :forwarded(_, due) => due
+    :awaited(_, _) => none
+  }
+}
+
+pub type Loads {
+  pub readonly ring: Ring<Loaded>,
+
+  // The cycles that forwarding takes, or none if results aren't forwarded.
+  pub readonly delay: Latency?,
+
+  // How many loads were forwarded, and how many of those ran before their result was queued.
+  pub readonly forwarded: Size = 0,
+  pub readonly early: Size = 0,
+
+  // For the next result to be queued, and each after it, the newest load that awaits it, or 0. It
+  // only goes as far as the last result that's awaited.
+  chains: Ring<Size>,
+}
+
+pub fn Loads.new(depth: Depth, address_depth: Depth, delay: Latency?) -> Loads {
+  Loads {
+    ring: Ring.new(depth, Loaded { requested: 0, answer: :direct(0, 0) }),
+    delay,
+    chains: Ring.new(address_depth, 0),
+  }
+}
+
+pub inline fn Loads.send(edit self, value: Int, now: Cycle) {
+  proved require not @ring.is_full()
+
+  @ring.push(Loaded { requested: now, answer: :direct(value, now) })
+}
+
+// Returns false, and changes nothing, if the load has to wait for a store to finish.
+pub inline fn Loads.load(
+  edit self,
+  from: Memory,
+  edit through: Cache,
+  address: Size,
+  now: Cycle,
+) -> Bool {
+  proved require address < from.size() and not @ring.is_full()
+
+  if from.load(address) is some(value) {
+    @ring.push(Loaded { requested: now, answer: :direct(value, through.request(address, now)) })
+    return true
+  }
+
+  delay = @delay else return false
+  @forward(from, address, now, delay)
+  true
+}
+
+fn Loads.forward(edit self, from: Memory, address: Size, now: Cycle, delay: Latency) {
+  proved require address < from.size() and from.load(address) is none and not @ring.is_full()
+
+  @forwarded += 1
+  store = from.latest_store(address)
+  if store < from.results.size {
+    @ring.push(Loaded { requested: now, answer: :forwarded(from.results.at(store), now + delay) })
+    return
+  }
+
+  @early += 1
+  chain = store - from.results.size
+  while @chains.size <= chain { @chains.push(0) }
+  @ring.push(Loaded { requested: now, answer: :awaited(address, @chains.at(chain)) })
+  @chains.set(chain, @ring.popped + @ring.size)
+}
+
+// Copies a result that has just been queued to each load that awaits it.
+pub inline fn Loads.deliver(edit self, value: Int, now: Cycle) {
+  if @delay is some(delay) and not @chains.is_empty() {
+    answer_chain(edit @ring, @chains.pop(), value, now, delay)
+  }
+}
+
+fn answer_chain(edit loads: Ring<Loaded>, newest: Size, value: Int, now: Cycle, delay: Latency) {
+  var number = newest
+  while number > 0 {
+    place = number - 1 - loads.popped
+    Loaded { requested, answer } = loads.at(place)
+    :awaited(_, earlier) = answer else panic("every load in a chain awaits its result")
+    loads.set(place, Loaded { requested, answer: :forwarded(value, max(requested, now) + delay) })
+    number = earlier
+  }
+}
+
+pub inline fn Loads.pop(edit self) -> Loaded {
+  proved require @ring.size > 0 and @ring.at(0).answer is not :awaited(_, _)
+
+  @ring.pop()
+}

@@ -1,0 +1,71 @@
+import ./cache { Timing }
+
+// One queue of loads, with the memory behind it. Forwarding takes 3 cycles, and memory takes 10.
+data Bench {
+  loads: Loads = Loads.new(8, 3, 3),
+  memory: Memory = Memory.new([10, 11], 3, 3),
+  cache: Cache = Cache.new(Timing { hit: 10, miss: 10, lines: 1, line_words: 1 }),
+}
+
+fn Bench.load(edit self, address: Size, now: Cycle) -> Bool {
+  @loads.load(@memory, edit @cache, address, now)
+}
+
+fn Bench.put(edit self, value: Int, now: Cycle) {
+  @memory.queue_result(value)
+  @loads.deliver(value, now)
+}
+
+fn Bench.answers(self) -> List<Answer> {
+  List.filled_by(@loads.ring.size, place => @loads.ring.at(place).answer)
+}
+
+test "without forwarding, a load waits for its store" {
+  var bench = Bench { loads: Loads.new(8, 3, none) }
+  bench.memory.queue_address(0)
+  bench.put(5, 0)
+  expect not bench.load(0, 1) and bench.load(1, 2)
+  expect bench.answers() == [:direct(11, 12)] and bench.loads.forwarded == 0
+}
+
+test "a result that's already queued is forwarded at once, and not through the cache" {
+  var bench = Bench {}
+  for value in [5, 6] {
+    bench.memory.queue_address(0)
+    bench.put(value, 0)
+  }
+
+  expect bench.load(0, 1) and bench.answers() == [:forwarded(6, 4)]
+  expect (bench.loads.forwarded, bench.loads.early) == (1, 0)
+  expect (bench.cache.hits, bench.cache.misses) == (0, 0)
+}
+
+test "a result reaches just the loads that await it, wherever they are in the queue" {
+  var bench = Bench {}
+  bench.loads.send(99, 0)
+  for address in [0, 1] { bench.memory.queue_address(address) }
+  for address in [1, 0, 1, 0] { expect bench.load(address, 1) }
+  bench.memory.queue_address(0)
+  expect bench.load(0, 2) and bench.loads.pop().answer == :direct(99, 0)
+
+  bench.put(5, 20)
+  expect bench.answers().map(answer => answer.arrives()) == [none, 23, none, 23, none]
+  bench.put(6, 21)
+  bench.put(7, 22)
+  (first, second) = (Answer.forwarded(5, 23), Answer.forwarded(6, 24))
+  expect bench.answers() == [second, first, second, first, :forwarded(7, 25)]
+  expect (bench.loads.forwarded, bench.loads.early) == (5, 5)
+}
+
+test "a load keeps its value after its store's slots have been used again" {
+  var bench = Bench {}
+  bench.memory.queue_address(0)
+  expect bench.load(0, 0)
+  for value in 1..10 {
+    bench.put(value, value)
+    bench.memory.finish_store()
+    bench.memory.queue_address(0)
+  }
+
+  expect bench.answers() == [:forwarded(1, 4)]
+}
