@@ -17,7 +17,15 @@ pub type Cycle = Int where 0 <= it <= max_cycles
 // When a request will be done, which may be after the clock has run out.
 pub type Due = Int where 0 <= it <= max_cycles + max_latency
 
-pub data Timing { hit: Latency, miss: Latency, lines: PowerOfTwo, line_words: PowerOfTwo }
+pub data Timing {
+  hit: Latency,
+  miss: Latency,
+  lines: PowerOfTwo,
+  line_words: PowerOfTwo,
+
+  // If it's none, a load waits for an unfinished store, and isn't forwarded.
+  forward: Latency? = none,
+}
 
 // `block` is the address of the line's first word, shifted down, or -1 before its first use.
 type Line { block: Int, filled: Due }

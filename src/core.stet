@@ -5,8 +5,8 @@ must only panic explicitly
 
 import ./cache { Cycle }
 import ./instructions { Instruction, Program, register_count }
-import ./queues { Activity, Loaded, Queue, Queues }
-import ./ring { Ring }
+import ./loads { Loads }
+import ./queues { Activity, Queue, Queues }
 import ./untimed { Side, traffic_after }
 
 pub type Core {
@@ -47,9 +47,12 @@ pub inline fn Core.step(edit self, edit queues: Queues, now: Cycle) -> Activity 
       and queues.traffic() == traffic_after(was, side.instruction().op, input)
   }
 
-  // A load never runs while a store to its address is unfinished, and no instruction finishes one.
+  // Without forwarding, a load never runs while a store to its address is unfinished. No
+  // instruction finishes one.
   spec stores = (old queues).memory.addresses
-  claim if result is :working and side.instruction().op is :load | :load_index {
+  claim if result is :working
+      and side.instruction().op is :load | :load_index
+      and queues.forward() is none {
     every n in stores.popped..stores.history.size { stores.history[n] != side.x() }
   }
 
@@ -120,14 +123,14 @@ pub fn Core.is_blocked(self, queues: Queues, now: Cycle) -> Bool {
 
   match @instruction().op {
     :load | :load_index | :store if not (0 <= @x() < queues.memory.size()) => false
-    :load => queues.operands.is_full() or queues.memory.load(@x()) is none
-    :load_index => queues.indexes.is_full() or queues.memory.load(@x()) is none
-    :send => queues.operands.is_full()
+    :load => queues.operands.ring.is_full() or queues.holds_up_load(@x())
+    :load_index => queues.indexes.ring.is_full() or queues.holds_up_load(@x())
+    :send => queues.operands.ring.is_full()
     :store => queues.memory.addresses.is_full()
     :put => queues.memory.results.is_full()
     :reply => queues.replies.is_full()
-    :take_operand => queues.operands.is_empty() or queues.operands.at(0).arrives > now
-    :take_index => queues.indexes.is_empty() or queues.indexes.at(0).arrives > now
+    :take_operand => not queues.operands.can_take(now)
+    :take_index => not queues.indexes.can_take(now)
     :take_reply => queues.replies.is_empty()
     else => false
   }
@@ -138,9 +141,9 @@ pub spec fn Core.awaited(self, queues: Queues, now: Cycle) -> Queue? {
   op = @instruction().op
   if op is :load | :load_index | :store and not (0 <= @x() < queues.memory.size()) { return none }
   match op {
-    :load | :send if queues.operands.is_full() => :operand
-    :load_index if queues.indexes.is_full() => :index
-    :load | :load_index if queues.memory.load(@x()) is none => :address
+    :load | :send if queues.operands.ring.is_full() => :operand
+    :load_index if queues.indexes.ring.is_full() => :index
+    :load | :load_index if queues.forward() is none and queues.memory.load(@x()) is none => :address
     :store if queues.memory.addresses.is_full() => :address
     :put if queues.memory.results.is_full() => :result
     :reply if queues.replies.is_full() => :reply
@@ -151,6 +154,8 @@ pub spec fn Core.awaited(self, queues: Queues, now: Cycle) -> Queue? {
   }
 }
 
-pub spec fn can_take(loads: Ring<Loaded>, now: Cycle) -> Bool {
-  loads.size > 0 and loads.history[loads.popped].arrives <= now
+pub spec fn can_take(loads: Loads, now: Cycle) -> Bool {
+  loads.ring.size > 0
+    and loads.ring.history[loads.ring.popped].answer.arrives() is some(arrives)
+    and arrives <= now
 }

@@ -6,6 +6,7 @@ must only panic explicitly
 import ./cache { Cache, Cycle, Due, Latency }
 import ./memory { Memory }
 import ./ring { Depth, Ring }
+import ./traffic { Channel, Source }
 
 // Loads are numbered from 1, in the order that they were queued. Those that await one result form a
 // chain, so that the result can reach them without a search of the queue. `earlier` is the number
@@ -39,7 +40,12 @@ pub type Loads {
   // For the next result to be queued, and each after it, the newest load that awaits it, or 0. It
   // only goes as far as the last result that's awaited.
   chains: Ring<Size>,
+
+  // Where each value that was ever queued has to come from.
+  pub readonly sources: ProofOnly<List<Source>> = proof_only([]),
 }
+
+pub spec fn Loads.channel(self) -> Channel { Channel { sent: @sources, taken: @ring.popped } }
 
 pub fn Loads.new(depth: Depth, address_depth: Depth, delay: Latency?) -> Loads {
   Loads {
@@ -53,6 +59,7 @@ pub inline fn Loads.send(edit self, value: Int, now: Cycle) {
   proved require not @ring.is_full()
 
   @ring.push(Loaded { requested: now, answer: :direct(value, now) })
+  @sources = proof_only(@sources + [:known(value)])
 }
 
 // Returns false, and changes nothing, if the load has to wait for a store to finish.
@@ -67,11 +74,12 @@ pub inline fn Loads.load(
 
   if from.load(address) is some(value) {
     @ring.push(Loaded { requested: now, answer: :direct(value, through.request(address, now)) })
-    return true
+  } else {
+    delay = @delay else return false
+    @forward(from, address, now, delay)
   }
 
-  delay = @delay else return false
-  @forward(from, address, now, delay)
+  @sources = proof_only(@sources + [from.source(address)])
   true
 }
 
@@ -114,4 +122,35 @@ pub inline fn Loads.pop(edit self) -> Loaded {
   proved require @ring.size > 0 and @ring.at(0).answer is not :awaited(_, _)
 
   @ring.pop()
+}
+
+// When the oldest value arrives, if it's on its way.
+pub fn Loads.front_arrival(self, now: Cycle) -> Due? {
+  if @ring.is_empty() { return none }
+  arrives = try @ring.at(0).answer.arrives()
+  if arrives > now { arrives } else { none }
+}
+
+// When the last of the values that are on their way arrives. This searches the queue.
+pub fn Loads.last_arrival(self, now: Cycle) -> Due? {
+  claim (result is none) == @is_idle(now)
+  claim if result is some(arrival) { arrival > now }
+
+  var last: Due = now
+  for place in 0..@ring.size {
+    if @ring.at(place).answer.arrives() is some(arrives) { last = max(last, arrives) }
+  }
+
+  if last > now { last } else { none }
+}
+
+// No value is on its way. One that awaits a result isn't.
+pub spec fn Loads.is_idle(self, now: Cycle) -> Bool {
+  every n in @ring.popped..@ring.history.size {
+    if @ring.history[n].answer.arrives() is some(arrives) { arrives <= now }
+  }
+}
+
+pub fn Loads.can_take(self, now: Cycle) -> Bool {
+  not @ring.is_empty() and @ring.at(0).answer.arrives() is some(arrives) and arrives <= now
 }

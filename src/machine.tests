@@ -1,5 +1,6 @@
 import random
 import ./assembly
+import ./cache { Latency }
 import ./instructions { Instruction, Op, Stream }
 import ./lead { Series }
 import ./model { Model, Side }
@@ -10,13 +11,13 @@ fn program(source: Str, stream: Stream) -> Program {
 }
 
 // Every queue holds two values, and a word takes 10 cycles the first time and 1 after that.
-fn machine_for(fetch: Str, compute: Str) -> Machine {
+fn machine_for(fetch: Str, compute: Str, forward: Latency? = none) -> Machine {
   Machine.new(
     program(fetch, :fetch),
     program(compute, :compute),
     [10, 11, 12, 13],
     Depths { operand: 2, index: 2, address: 2, result: 2, reply: 2 },
-    Timing { hit: 1, miss: 10, lines: 4, line_words: 1 },
+    Timing { hit: 1, miss: 10, lines: 4, line_words: 1, forward },
   )
 }
 
@@ -39,8 +40,24 @@ test "a run, worked by hand" {
   expect compute.spent(:operand_empty) == 9
 }
 
-fn stuck_on(fetch: Str, compute: Str) -> (Activity, Activity) {
-  var machine = machine_for(fetch, compute)
+test "the same run, with forwarding" {
+  // The last load now runs in cycle 11, as soon as there's room. The sum is put in 13, so it's
+  // taken in 16. The run still lasts until it has been written.
+  var machine = machine_for(
+    "load 0; load 1; store 2; load 2",
+    "take r1; take r2; add r1, r1, r2; put r1; take r3",
+    forward: 3,
+  )
+
+  expect machine.run(1000) == :finished and machine.now == 23
+  expect machine.queues.memory.values() == [10, 11, 21, 13] and machine.compute.registers[3] == 21
+  expect machine.fetch_time.spent(:unfinished_store) == 0
+  expect machine.compute_time.spent(:operand_forwarding) == 2
+  expect machine.queues.lead.cycles.mean_tenths() == 83  // The leads are 10, 10 and 5.
+}
+
+fn stuck_on(fetch: Str, compute: Str, forward: Latency? = none) -> (Activity, Activity) {
+  var machine = machine_for(fetch, compute, forward)
   expect machine.run(1000) == :deadlock
   (machine.fetch_time.latest, machine.compute_time.latest)
 }
@@ -53,6 +70,22 @@ test "a deadlock says what each stream is waiting for" {
   expect stuck_on("a: load_index 0; jump a", "") == (:index_full, :halted)
   expect stuck_on("take_index r1", "") == (:index_empty, :halted)
   expect stuck_on("", "take r1") == (:halted, :operand_empty)
+}
+
+test "a load whose result can never come doesn't prevent a deadlock" {
+  expect stuck_on("store 0; load 0", "take r1; put r1", 1) == (:halted, :operand_no_result)
+  expect stuck_on("store 0; load_index 0; take_index r1", "", 1) == (:index_no_result, :halted)
+  expect stuck_on("store 0; a: load 0; jump a", "", 1) == (:operand_full, :halted)
+}
+
+test "a value that's being forwarded is outstanding, even behind a load that has no result" {
+  var machine = machine_for(
+    "store 0; store 1; {each("load 1; load 0", "load_index 1; load_index 0")}; take_reply r1",
+    "set r1, 1; set r1, 2; set r1, 3; set r1, 4; put r1",
+    forward: 50,
+  )
+
+  expect machine.run(1000) == :deadlock and machine.now == 54
 }
 
 test "a deadlock isn't declared while a request is outstanding" {

@@ -4,6 +4,7 @@
 must only panic explicitly
 
 import ./ring { Depth, Ring }
+import ./traffic { Source, Traffic }
 
 // Stores are numbered from 1, in the order that their addresses were queued. Keeping the number of
 // a word's latest store beside its value lets a load check for one without searching the queue.
@@ -44,6 +45,10 @@ pub fn Memory.new(image: [Int], address_depth: Depth, result_depth: Depth) -> Me
 }
 
 pub fn Memory.size(self) -> Size { @words.size }
+
+pub spec fn Memory.source(self, address: Int) -> Source {
+  Traffic { image: @image, addresses: @addresses.history }.source(address)
+}
 
 // Returns none while a store to this address is unfinished.
 pub fn Memory.load(self, address: Size) -> Int? {

@@ -3,44 +3,45 @@
 
 must only panic explicitly
 
-import ./cache { Cache, Cycle, Due, Timing }
+import ./cache { Cache, Cycle, Due, Latency, Timing }
 import ./lead { Lead }
+import ./loads { Loads }
 import ./memory { Memory }
 import ./ring { Depth, Ring }
-import ./traffic { Channel, Traffic }
+import ./traffic { Channel, Source, Traffic }
 
 pub type Queue = operand | index | address | result | reply
 
 // What a stream did in a cycle. `queue` is the one that it was waiting on, if any.
-pub table Activity  | queue: Queue? | description: Str {
-  working           | none          | "working"
-  operand_full      | :operand      | "it's full"
-  operand_empty     | :operand      | "it's empty"
-  operand_in_flight | :operand      | "memory hasn't answered"
-  index_full        | :index        | "it's full"
-  index_empty       | :index        | "it's empty"
-  index_in_flight   | :index        | "memory hasn't answered"
-  address_full      | :address      | "it's full"
-  unfinished_store  | :address      | "a load is behind an unfinished store"
-  result_full       | :result       | "it's full"
-  reply_full        | :reply        | "it's full"
-  reply_empty       | :reply        | "it's empty"
-  bad_address       | none          | "using a word outside memory"
-  zero_divisor      | none          | "dividing by zero"
-  halted            | none          | "halted"
+pub table Activity   | queue: Queue? | description: Str {
+  working            | none          | "working"
+  operand_full       | :operand      | "it's full"
+  operand_empty      | :operand      | "it's empty"
+  operand_in_flight  | :operand      | "memory hasn't answered"
+  operand_no_result  | :operand      | "a store has no result yet"
+  operand_forwarding | :operand      | "a result is being forwarded"
+  index_full         | :index        | "it's full"
+  index_empty        | :index        | "it's empty"
+  index_in_flight    | :index        | "memory hasn't answered"
+  index_no_result    | :index        | "a store has no result yet"
+  index_forwarding   | :index        | "a result is being forwarded"
+  address_full       | :address      | "it's full"
+  unfinished_store   | :address      | "a load is behind an unfinished store"
+  result_full        | :result       | "it's full"
+  reply_full         | :reply        | "it's full"
+  reply_empty        | :reply        | "it's empty"
+  bad_address        | none          | "using a word outside memory"
+  zero_divisor       | none          | "dividing by zero"
+  halted             | none          | "halted"
 }
 
 pub data Depths { operand: Depth, index: Depth, address: Depth, result: Depth, reply: Depth }
 
-// A load takes its place in a queue when it's requested, so values leave in the order of their
-// loads even if memory answers in another.
-pub data Loaded { value: Int, requested: Cycle, arrives: Due } where requested <= arrives
-
 pub type Queues {
   pub readonly memory: Memory,
   pub readonly cache: Cache,
-  pub readonly operands: Ring<Loaded>,
-  pub readonly indexes: Ring<Loaded>,
+  pub readonly operands: Loads,
+  pub readonly indexes: Loads,
   pub readonly replies: Ring<Int>,
   pub readonly lead: Lead = Lead {},
 
@@ -53,8 +54,8 @@ pub type Queues {
 
 pub spec fn Queues.depths(self) -> Depths {
   Depths {
-    operand: @operands.depth(),
-    index: @indexes.depth(),
+    operand: @operands.ring.depth(),
+    index: @indexes.ring.depth(),
     address: @memory.addresses.depth(),
     result: @memory.results.depth(),
     reply: @replies.depth(),
@@ -64,120 +65,131 @@ pub spec fn Queues.depths(self) -> Depths {
 pub spec fn Queues.traffic(self) -> Traffic {
   Traffic {
     image: @memory.image,
-    operands: channel(@operands),
-    indexes: channel(@indexes),
-    replies: Channel { sent: @replies.history, taken: @replies.popped },
+    operands: @operands.channel(),
+    indexes: @indexes.channel(),
+    replies: Channel {
+      sent: @replies.history.map(value => Source.known(value)),
+      taken: @replies.popped,
+    },
     addresses: @memory.addresses.history,
     results: @memory.results.history,
   }
 }
 
-pub spec fn channel(loads: Ring<Loaded>) -> Channel {
-  Channel { sent: loads.history.map(loaded => loaded.value), taken: loads.popped }
-}
-
 pub fn Queues.new(image: [Int], depths: Depths, timing: Timing) -> Queues {
   claim result.traffic() == Traffic { image } and result.depths() == depths
 
-  blank = Loaded { value: 0, requested: 0, arrives: 0 }
   Queues {
     memory: Memory.new(image, depths.address, depths.result),
     cache: Cache.new(timing),
-    operands: Ring.new(depths.operand, blank),
-    indexes: Ring.new(depths.index, blank),
+    operands: Loads.new(depths.operand, depths.address, timing.forward),
+    indexes: Loads.new(depths.index, depths.address, timing.forward),
     replies: Ring.new(depths.reply, 0),
     writes: Ring.new(depths.address, 0),
   }
 }
 
+// The cycles that forwarding takes, or none if results aren't forwarded.
+pub fn Queues.forward(self) -> Latency? { @operands.delay }
+
+// Whether a load of this address has to wait for a store to finish.
+pub fn Queues.holds_up_load(self, address: Size) -> Bool {
+  proved require address < @memory.size()
+
+  @forward() is none and @memory.load(address) is none
+}
+
 pub inline fn Queues.load(edit self, address: Int, now: Cycle) -> Activity {
   spec was = (old self).traffic()
   claim if result is :working {
-    was.word(address) is some(word)
-      and @traffic() == Traffic { ..was, operands: was.operands.with_sent(word) }
+    @traffic() == Traffic { ..was, operands: was.operands.with_sent(was.source(address)) }
   }
 
   claim if result is :working { queued_word(old @operands, @operands, @memory, address) }
 
   if not (0 <= address < @memory.size()) { return :bad_address }
-  if @operands.is_full() { return :operand_full }
-  value = @memory.load(address) else return :unfinished_store
-  @operands.push(Loaded { value, requested: now, arrives: @cache.request(address, now) })
-  :working
+  if @operands.ring.is_full() { return :operand_full }
+  if @operands.load(@memory, edit @cache, address, now) { :working } else { :unfinished_store }
 }
 
-// One value was added to the queue, and it's one that memory allows a load to have.
-pub spec fn queued_word(
-  before: Ring<Loaded>,
-  after: Ring<Loaded>,
-  from: Memory,
-  address: Int,
-) -> Bool {
+// One value was added to the queue. If it wasn't forwarded, it's one that memory allows a load to
+// have.
+pub spec fn queued_word(before: Loads, after: Loads, from: Memory, address: Int) -> Bool {
   0 <= address < from.size()
-    and after.history.size == before.history.size + 1
-    and from.load(address) == after.history[before.history.size].value
+    and after.ring.history.size == before.ring.history.size + 1
+    and match after.ring.history[before.ring.history.size].answer {
+      :direct(value, _) => from.load(address) == value
+      else => before.delay is not none and from.load(address) is none
+    }
 }
 
 pub inline fn Queues.send(edit self, value: Int, now: Cycle) -> Activity {
   spec was = (old self).traffic()
   claim if result is :working {
-    @traffic() == Traffic { ..was, operands: was.operands.with_sent(value) }
+    @traffic() == Traffic { ..was, operands: was.operands.with_sent(:known(value)) }
   }
 
-  if @operands.is_full() { return :operand_full }
-  @operands.push(Loaded { value, requested: now, arrives: now })
+  if @operands.ring.is_full() { return :operand_full }
+  @operands.send(value, now)
   :working
 }
 
 pub inline fn Queues.take_operand(edit self, edit register: Int, now: Cycle) -> Activity {
   spec was = (old self).traffic()
   claim if result is :working {
-    was.operands.oldest() == register
+    was.operands.oldest(was.results) == register
       and @traffic() == Traffic { ..was, operands: was.operands.without_oldest() }
   }
 
-  if @operands.is_empty() { return :operand_empty }
-  if @operands.at(0).arrives > now { return :operand_in_flight }
-  @lead.operands.add(@operands.size)
-  operand = @operands.pop()
-  @lead.cycles.add(now - operand.requested)
-  register = operand.value
+  if @operands.ring.is_empty() { return :operand_empty }
+  match @operands.ring.at(0).answer {
+    :direct(_, arrives) if arrives > now => return :operand_in_flight
+    :forwarded(_, arrives) if arrives > now => return :operand_forwarding
+    :awaited(_, _) => return :operand_no_result
+    :direct(value, _) | :forwarded(value, _) => register = value
+  }
+
+  @lead.operands.add(@operands.ring.size)
+  @lead.cycles.add(now - @operands.pop().requested)
   :working
 }
 
 pub inline fn Queues.load_index(edit self, address: Int, now: Cycle) -> Activity {
   spec was = (old self).traffic()
   claim if result is :working {
-    was.word(address) is some(word)
-      and @traffic() == Traffic { ..was, indexes: was.indexes.with_sent(word) }
+    @traffic() == Traffic { ..was, indexes: was.indexes.with_sent(was.source(address)) }
   }
 
   claim if result is :working { queued_word(old @indexes, @indexes, @memory, address) }
 
   if not (0 <= address < @memory.size()) { return :bad_address }
-  if @indexes.is_full() { return :index_full }
-  value = @memory.load(address) else return :unfinished_store
-  @indexes.push(Loaded { value, requested: now, arrives: @cache.request(address, now) })
-  :working
+  if @indexes.ring.is_full() { return :index_full }
+  if @indexes.load(@memory, edit @cache, address, now) { :working } else { :unfinished_store }
 }
 
 pub inline fn Queues.take_index(edit self, edit register: Int, now: Cycle) -> Activity {
   spec was = (old self).traffic()
   claim if result is :working {
-    was.indexes.oldest() == register
+    was.indexes.oldest(was.results) == register
       and @traffic() == Traffic { ..was, indexes: was.indexes.without_oldest() }
   }
 
-  if @indexes.is_empty() { return :index_empty }
-  if @indexes.at(0).arrives > now { return :index_in_flight }
-  register = @indexes.pop().value
+  if @indexes.ring.is_empty() { return :index_empty }
+  match @indexes.ring.at(0).answer {
+    :direct(_, arrives) if arrives > now => return :index_in_flight
+    :forwarded(_, arrives) if arrives > now => return :index_forwarding
+    :awaited(_, _) => return :index_no_result
+    :direct(value, _) | :forwarded(value, _) => register = value
+  }
+
+  _ = @indexes.pop()
   :working
 }
 
 pub inline fn Queues.reply(edit self, value: Int) -> Activity {
   spec was = (old self).traffic()
   claim if result is :working {
-    @traffic() == Traffic { ..was, replies: was.replies.with_sent(value) }
+    @traffic() == Traffic { ..was, replies: was.replies.with_sent(:known(value)) }
   }
 
   if @replies.is_full() { return :reply_full }
@@ -188,7 +200,7 @@ pub inline fn Queues.reply(edit self, value: Int) -> Activity {
 pub inline fn Queues.take_reply(edit self, edit register: Int) -> Activity {
   spec was = (old self).traffic()
   claim if result is :working {
-    was.replies.oldest() == register
+    was.replies.oldest(was.results) == register
       and @traffic() == Traffic { ..was, replies: was.replies.without_oldest() }
   }
 
@@ -223,6 +235,8 @@ pub inline fn Queues.put(edit self, value: Int, now: Cycle) -> Activity {
 
   if @memory.results.is_full() { return :result_full }
   @memory.queue_result(value)
+  @operands.deliver(value, now)
+  @indexes.deliver(value, now)
   if @memory.paired() > @writes.size {
     @writes.push(@cache.request(@memory.addresses.at(@writes.size), now))
   }
@@ -274,34 +288,18 @@ pub fn Queues.next_answer(self, now: Cycle) -> Due? {
   claim (result is none) == @is_idle(now)
   claim if result is some(answer) { answer > now }
 
+  // The searches are only reached once neither stream can be woken, so they don't slow a long run.
   write = if @writes.is_empty() { none } else { some(@writes.at(0)) }
-  earlier(write, earlier(front_arrival(@operands, now), front_arrival(@indexes, now)))
-    else last_arrival(@operands, now)
-    else last_arrival(@indexes, now)
+  earlier(write, earlier(@operands.front_arrival(now), @indexes.front_arrival(now)))
+    else @operands.last_arrival(now)
+    else @indexes.last_arrival(now)
 }
 
 // No memory request is outstanding.
 pub spec fn Queues.is_idle(self, now: Cycle) -> Bool {
-  @memory.paired() == 0 and have_arrived(@operands, now) and have_arrived(@indexes, now)
-}
-
-pub spec fn have_arrived(loads: Ring<Loaded>, now: Cycle) -> Bool {
-  every n in loads.popped..loads.history.size { loads.history[n].arrives <= now }
+  @memory.paired() == 0 and @operands.is_idle(now) and @indexes.is_idle(now)
 }
 
 fn earlier(a: Due?, b: Due?) -> Due? {
   if a is some(first) and b is some(second) { min(first, second) } else { a else b }
-}
-
-fn front_arrival(loads: Ring<Loaded>, now: Cycle) -> Due? {
-  if not loads.is_empty() and loads.at(0).arrives > now { loads.at(0).arrives } else { none }
-}
-
-fn last_arrival(loads: Ring<Loaded>, now: Cycle) -> Due? {
-  claim (result is none) == have_arrived(loads, now)
-  claim if result is some(arrival) { arrival > now }
-
-  var last: Due = now
-  for place in 0..loads.size { last = max(last, loads.at(place).arrives) }
-  if last > now { last } else { none }
 }

@@ -150,8 +150,8 @@ fn time_table(title: Str, time: Timesheet, total: Int) -> Text {
 fn queue_table(links: Queues) -> Text {
   rows: List<List<Text>> = [
     ["Queue", "depth", "peak", "passed", "left"],
-    queue_row(:operand, links.operands),
-    queue_row(:index, links.indexes),
+    queue_row(:operand, links.operands.ring),
+    queue_row(:index, links.indexes.ring),
     queue_row(:address, links.memory.addresses),
     queue_row(:result, links.memory.results),
     queue_row(:reply, links.replies),

@@ -26,15 +26,14 @@ pub spec fn Side.divides_by_zero(self) -> Bool { @instruction().op is :div | :re
 
 pub spec fn Side.faults(self, words: Int) -> Bool { @uses_bad_address(words) or @divides_by_zero() }
 
-// The value that the next instruction works on: what it loads or takes, or else its x. It's none if
-// the instruction can't run, for now or for good.
+// The value that the next instruction works on: what it takes, or else its x. It's none if the
+// instruction can't run, for now or for good. A load never waits, but the take of its value may.
 pub spec fn Side.input(self, queued: Traffic) -> Int? {
   if @has_halted() or @faults(queued.image.size) { return none }
   match @instruction().op {
-    :load | :load_index => queued.word(@x())
-    :take_operand => queued.operands.oldest()
-    :take_index => queued.indexes.oldest()
-    :take_reply => queued.replies.oldest()
+    :take_operand => queued.operands.oldest(queued.results)
+    :take_index => queued.indexes.oldest(queued.results)
+    :take_reply => queued.replies.oldest(queued.results)
     else => @x()
   }
 }
@@ -81,9 +80,10 @@ pub spec fn Side.after(self, input: Int) -> Side {
 // The queues, after an instruction has run on this input.
 pub spec fn traffic_after(was: Traffic, op: Op, input: Int) -> Traffic {
   match op {
-    :load | :send => Traffic { ..was, operands: was.operands.with_sent(input) }
-    :load_index => Traffic { ..was, indexes: was.indexes.with_sent(input) }
-    :reply => Traffic { ..was, replies: was.replies.with_sent(input) }
+    :load => Traffic { ..was, operands: was.operands.with_sent(was.source(input)) }
+    :load_index => Traffic { ..was, indexes: was.indexes.with_sent(was.source(input)) }
+    :send => Traffic { ..was, operands: was.operands.with_sent(:known(input)) }
+    :reply => Traffic { ..was, replies: was.replies.with_sent(:known(input)) }
     :store => Traffic { ..was, addresses: was.addresses + [input] }
     :put => Traffic { ..was, results: was.results + [input] }
     :take_operand => Traffic { ..was, operands: was.operands.without_oldest() }
