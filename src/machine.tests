@@ -121,7 +121,14 @@ const image = [3, 0, 5, 1, 2, 4]
 type Address = Int where 0 <= it < 6
 type Small = Int where 1 <= it <= 4
 
-data Hardware { depths: [Small; 5], hit: Small, miss: Small, lines: Bool, long_lines: Bool }
+data Hardware {
+  depths: [Small; 5],
+  hit: Small,
+  miss: Small,
+  lines: Bool,
+  long_lines: Bool,
+  forward: Small? = none,
+}
 
 fn Hardware.queue_depths(self) -> Depths {
   [operand, index, address, result, reply] = @depths
@@ -134,6 +141,7 @@ fn Hardware.timing(self) -> Timing {
     miss: @hit * @miss * @miss,
     lines: if @lines { 4 } else { 1 },
     line_words: if @long_lines { 2 } else { 1 },
+    forward: if @forward is some(n) { n * n * n } else { none },
   }
 }
 
@@ -251,6 +259,9 @@ fn expect_like_model(
   expect machine.queues.memory.values() == model.words
   expect machine.queues.cache.hits == model.hits
   expect machine.queues.cache.misses == model.misses.size
+  (operands, indexes) = (machine.queues.operands, machine.queues.indexes)
+  expect operands.forwarded + indexes.forwarded == model.forwards.size
+  expect operands.early + indexes.early == model.forwards.count(is_early => is_early)
   expect_summary(machine.queues.lead.operands, model.leads.map(measured => measured.0))
   expect_summary(machine.queues.lead.cycles, model.leads.map(measured => measured.1))
   expect_like_side(machine.fetch, machine.fetch_time, model.sides[0], ending)
@@ -309,10 +320,11 @@ test "the machine agrees with the model" (
 // Generated lists of strays mostly stop a run early, so these runs have few, and go on for longer.
 test "long runs agree with the model, however they end" {
   set_time_limit(120s)
+  forwards = each(false, true)
   var rng = random.new(1), endings = Set<Ending>()
   for _ in 0..300 {
     (fetch, compute) = random_programs(edit rng)
-    endings.add(expect_like_model(fetch, compute, random_hardware(edit rng), 600))
+    endings.add(expect_like_model(fetch, compute, random_hardware(edit rng, forwards), 600))
   }
 
   expect endings == Set.of(Ending.all)
@@ -320,10 +332,11 @@ test "long runs agree with the model, however they end" {
 
 test "a limit stops only a run that would take longer" {
   set_time_limit(120s)
+  forwards = each(false, true)
   var rng = random.new(3), endings = Set<Ending>()
   for _ in 0..200 {
     (fetch, compute) = random_programs(edit rng)
-    hardware = random_hardware(edit rng)
+    hardware = random_hardware(edit rng, forwards)
     start = machine_on(fetch, compute, hardware.queue_depths(), hardware.timing())
     var roomy = copy start, exact = copy start, short = copy start
     ending = roomy.run(600)
@@ -339,17 +352,18 @@ test "a limit stops only a run that would take longer" {
 // What's proved about timing needs a run that finishes. This covers the others that come to rest.
 test "timing neither causes nor cures a deadlock" {
   set_time_limit(120s)
+  forwards = each(false, true)
   var rng = random.new(2), endings = Set<Ending>()
   for _ in 0..200 {
     (fetch, compute) = random_programs(edit rng)
-    hardware = random_hardware(edit rng)
+    hardware = random_hardware(edit rng, forwards)
     depths = hardware.queue_depths()
     var first = machine_on(fetch, compute, depths, hardware.timing())
     ending = first.run(600)
     if ending is :fault | :cycle_limit { continue }
 
     endings.add(ending)
-    var second = machine_on(fetch, compute, depths, random_hardware(edit rng).timing())
+    var second = machine_on(fetch, compute, depths, random_hardware(edit rng, forwards).timing())
     expect second.run(600 * 2 * 64) == ending  // Each instruction may now wait for a miss.
     expect second.fetch == first.fetch and second.compute == first.compute
     expect second.queues.memory.values() == first.queues.memory.values()
@@ -362,6 +376,58 @@ test "timing neither causes nor cures a deadlock" {
   expect endings == Set.of([Ending.finished, :unpaired, :deadlock])
 }
 
+test "a run that finishes without forwarding finishes with it, and leaves the same memory" {
+  set_time_limit(120s)
+  var rng = random.new(4), compared = 0
+  for _ in 0..200 {
+    (fetch, compute) = random_programs(edit rng)
+    hardware = random_hardware(edit rng, false)
+    depths = hardware.queue_depths()
+    var plain = machine_on(fetch, compute, depths, hardware.timing())
+    if plain.run(600) is not :finished { continue }
+
+    for forward in [1, 7, cache.max_latency] {
+      var other = machine_on(fetch, compute, depths, Timing { ..hardware.timing(), forward })
+      expect other.run(600 * 2 * cache.max_latency) == :finished
+      expect other.queues.memory.values() == plain.queues.memory.values()
+      if other.queues.operands.early > 0 { compared += 1 }
+    }
+  }
+
+  expect compared > 30
+}
+
+// The jobs above keep the streams in step. These do nothing but use the queues, in any order, on
+// two words. So many loads await each result, in both queues, and results come early or never.
+test "crowds of forwarded loads agree with the model" {
+  set_time_limit(120s)
+  fetch_lines = "load 0;load 0;load 1;load_index 0;load_index 1;store 0;store 0;store 1;take_index r1;set r2, 0".split(
+    ';'
+  ).list()
+  var rng = random.new(5), endings = Set<Ending>()
+  for _ in 0..400 {
+    fetch = List.filled_by(rng.below(20), _ => "{fetch_lines[rng.below(fetch_lines.size)]}")
+    compute = List.filled_by(rng.below(16), at => match rng.below(4) {
+      0 => "put r1+{at}"
+      1 => "take r2; add r1, r1, r2"
+      else => "add r1, r1, 1"
+    })
+
+    var hardware = random_hardware(edit rng, true)
+    if rng.below(2) == 0 { hardware.depths = [4; 5] }
+    endings.add(
+      expect_like_model(
+        with_strays(fetch.join(";"), :fetch, []),
+        with_strays(compute.join(";"), :compute, []),
+        hardware,
+        600,
+      )
+    )
+  }
+
+  expect endings.has_all(Set.of([Ending.finished, :unpaired, :deadlock]))
+}
+
 fn random_programs(edit rng: random.Rng) -> (List<Instruction>, List<Instruction>) {
   jobs = List.filled_by(rng.below(40), _ => random_job(edit rng))
   strays = List.filled_by(rng.below(4), _ => random_stray(edit rng))
@@ -369,7 +435,7 @@ fn random_programs(edit rng: random.Rng) -> (List<Instruction>, List<Instruction
   (with_strays(fetch, :fetch, strays), with_strays(compute, :compute, strays))
 }
 
-fn random_hardware(edit rng: random.Rng) -> Hardware {
+fn random_hardware(edit rng: random.Rng, forwards: Bool) -> Hardware {
   var depths: [Small; 5] = [1; 5]
   for edit depth in depths { depth = small(edit rng) }
   Hardware {
@@ -378,6 +444,7 @@ fn random_hardware(edit rng: random.Rng) -> Hardware {
     miss: small(edit rng),
     lines: rng.below(2) == 0,
     long_lines: rng.below(2) == 0,
+    forward: if forwards { small(edit rng) } else { none },
   }
 }
 

@@ -15,7 +15,10 @@ pub data Side {
   latest: Activity = :working,
 }
 
-pub data Entry { value: Int, requested: Int, arrives: Int }
+// A forwarded load has no value of its own. It names a store, counting from 0.
+pub type Value = own(value: Int, arrives: Int) | of_store(Int)
+
+pub data Entry { requested: Int, value: Value }
 
 pub data Model {
   sides: List<Side>,
@@ -29,6 +32,13 @@ pub data Model {
   results: List<Int> = [],
   replies: List<Int> = [],
   writes_due: List<Int> = [],
+
+  // Every address that was ever queued, and every result with the cycle in which it was.
+  all_addresses: List<Int> = [],
+  all_results: List<(Int, Int)> = [],
+
+  // For each forwarded load, whether it ran before its result was queued.
+  forwards: List<Bool> = [],
 
   // Every cache miss, as its block and the cycle in which that arrives.
   misses: List<(Int, Int)> = [],
@@ -49,7 +59,7 @@ pub fn Model.run(edit self, limit: Int) -> Ending {
 
     if has_faulted { return :fault }
     is_outstanding =
-      @writes_due.size > 0 or (@operands + @indexes).any(entry => entry.arrives > @now)
+      @writes_due.size > 0 or (@operands + @indexes).any(entry => @is_on_its_way(entry))
     have_halted = @sides.all(side => side.at == side.code.size or side.code[side.at].op is :halt)
     if have_halted and not is_outstanding {
       return if @addresses.size + @results.size == 0 { :finished } else { :unpaired }
@@ -101,27 +111,27 @@ fn Model.step(edit self, side: Int) -> Activity {
     :bge => jumps = left >= right
     :load => {
       if @operands.size == @depths.operand { return :operand_full }
-      if @addresses.has(x) { return :unfinished_store }
-      arrives = @request(x)
-      @operands.push(Entry { value: @words[x], requested: @now, arrives })
+      value = @load(x) else return :unfinished_store
+      @operands.push(Entry { requested: @now, value })
     }
     :load_index => {
       if @indexes.size == @depths.index { return :index_full }
-      if @addresses.has(x) { return :unfinished_store }
-      arrives = @request(x)
-      @indexes.push(Entry { value: @words[x], requested: @now, arrives })
+      value = @load(x) else return :unfinished_store
+      @indexes.push(Entry { requested: @now, value })
     }
     :send => {
       if @operands.size == @depths.operand { return :operand_full }
-      @operands.push(Entry { value: x, requested: @now, arrives: @now })
+      @operands.push(Entry { requested: @now, value: :own(x, @now) })
     }
     :store => {
       if @addresses.size == @depths.address { return :address_full }
       @addresses.push(x)
+      @all_addresses.push(x)
     }
     :put => {
       if @results.size == @depths.result { return :result_full }
       @results.push(x)
+      @all_results.push((x, @now))
     }
     :reply => {
       if @replies.size == @depths.reply { return :reply_full }
@@ -129,14 +139,28 @@ fn Model.step(edit self, side: Int) -> Activity {
     }
     :take_operand => {
       if @operands.size == 0 { return :operand_empty }
-      if @operands[0].arrives > @now { return :operand_in_flight }
+      (value, arrives) = @delivery(@operands[0]) else return :operand_no_result
+      if arrives > @now {
+        return if @operands[0].value is :own(_, _) {
+          :operand_in_flight
+        } else {
+          :operand_forwarding
+        }
+      }
+
       @leads.push((@operands.size, @now - @operands[0].requested))
-      written = i128(@operands.remove(0).value)
+      _ = @operands.remove(0)
+      written = i128(value)
     }
     :take_index => {
       if @indexes.size == 0 { return :index_empty }
-      if @indexes[0].arrives > @now { return :index_in_flight }
-      written = i128(@indexes.remove(0).value)
+      (value, arrives) = @delivery(@indexes[0]) else return :index_no_result
+      if arrives > @now {
+        return if @indexes[0].value is :own(_, _) { :index_in_flight } else { :index_forwarding }
+      }
+
+      _ = @indexes.remove(0)
+      written = i128(value)
     }
     :take_reply => {
       if @replies.size == 0 { return :reply_empty }
@@ -152,6 +176,35 @@ fn Model.step(edit self, side: Int) -> Activity {
   if written is some(value) { @sides[side].registers[d] = Int.wrap(value) }
   @sides[side].at = if jumps { Int(n) } else { @sides[side].at + 1 }
   :working
+}
+
+// It's none if the load has to wait.
+fn Model.load(edit self, address: Int) -> Value? {
+  if not @addresses.has(address) {
+    arrives = @request(address)
+    return Value.own(@words[address], arrives)
+  }
+
+  if @timing.forward is none { return none }
+  store = @all_addresses.find_last_where(stored => stored == address) else panic("it has a store")
+  @forwards.push(store >= @all_results.size)
+  Value.of_store(store)
+}
+
+// An entry's value and when that arrives, or none if its store has no result yet.
+fn Model.delivery(self, entry: Entry) -> (Int, Int)? {
+  match entry.value {
+    :own(value, arrives) => (value, arrives)
+    :of_store(store) => {
+      (value, queued) = try @all_results.get(store)
+      delay = @timing.forward else panic("the load was forwarded")
+      (value, max(entry.requested, queued) + delay)
+    }
+  }
+}
+
+fn Model.is_on_its_way(self, entry: Entry) -> Bool {
+  @delivery(entry) is some((_, arrives)) and arrives > @now
 }
 
 // A line of the cache holds the block that last missed in it.
