@@ -124,6 +124,11 @@ pub inline fn Loads.pop(edit self) -> Loaded {
   @ring.pop()
 }
 
+// The word that the oldest load reads, if its store has no result yet.
+pub fn Loads.awaited_word(self) -> Size? {
+  if not @ring.is_empty() and @ring.at(0).answer is :awaited(word, _) { word } else { none }
+}
+
 // When the oldest value arrives, if it's on its way.
 pub fn Loads.front_arrival(self, now: Cycle) -> Due? {
   if @ring.is_empty() { return none }

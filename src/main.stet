@@ -33,6 +33,7 @@ data Run {
   miss: Latency = 200,         // the cycles that it takes for any other
   lines: PowerOfTwo = 512,     // how many lines the cache has
   line_words: PowerOfTwo = 8,  // how many words are in a line
+  forward: Latency?,           // pass a store's result to the loads behind it, in this many cycles
   max_cycles: Cycle?,          // stop a run that takes longer than this
 } where hit <= miss, "--hit is above --miss"
 
@@ -95,7 +96,7 @@ fn Run.depths(self) -> Depths {
 }
 
 fn Run.timing(self) -> Timing {
-  Timing { hit: @hit, miss: @miss, lines: @lines, line_words: @line_words }
+  Timing { hit: @hit, miss: @miss, lines: @lines, line_words: @line_words, forward: @forward }
 }
 
 fn run(fetch: cli.File, compute: cli.File, options: Run) -> u8 fails Failure {

@@ -18,7 +18,7 @@ pub fn text_of(run: Machine, ending: Ending) -> Text {
     time_table("Fetch", run.fetch_time, run.now),
     time_table("Compute", run.compute_time, run.now),
     queue_table(run.queues),
-    memory_line(run.queues),
+    memory_line(run.queues) + forwarded_line(run.queues),
   ]
 
   paragraphs.join("\n")
@@ -52,7 +52,7 @@ spec fn blocked_status(run: Machine, stream: Core, activity: Activity) -> [u8] {
     :reply => "reply"
   }
 
-  "is waiting on the " + name + " queue {position(stream)}: {reason(stream, activity)}"
+  "is waiting on the " + name + " queue {position(stream)}: {reason(run.queues, stream, activity)}"
 }
 
 fn outcome(run: Machine, ending: Ending) -> Text {
@@ -81,14 +81,14 @@ fn unpaired(run: Machine) -> Text {
 }
 
 fn last_activities(run: Machine) -> Text {
-  "  fetch {status(run.fetch, run.fetch_time.latest)}\n"
-    + "  compute {status(run.compute, run.compute_time.latest)}\n"
+  "  fetch {status(run.queues, run.fetch, run.fetch_time.latest)}\n"
+    + "  compute {status(run.queues, run.compute, run.compute_time.latest)}\n"
 }
 
-fn status(stream: Core, activity: Activity) -> Text {
+fn status(links: Queues, stream: Core, activity: Activity) -> Text {
   at = position(stream)
   if activity.queue is some(queue) {
-    return "is waiting on the {queue.name} queue {at}: {reason(stream, activity)}"
+    return "is waiting on the {queue.name} queue {at}: {reason(links, stream, activity)}"
   }
 
   match activity {
@@ -99,8 +99,15 @@ fn status(stream: Core, activity: Activity) -> Text {
   }
 }
 
-fn reason(stream: Core, activity: Activity) -> Text {
-  word = if activity is :unfinished_store { " (word {stream.x()})" } else { "" }
+fn reason(links: Queues, stream: Core, activity: Activity) -> Text {
+  address: Int? = match activity {
+    :unfinished_store => stream.x()
+    :operand_no_result => links.operands.awaited_word()
+    :index_no_result => links.indexes.awaited_word()
+    else => none
+  }
+
+  word = if address is some(n) { " (word {n})" } else { "" }
   "{activity.description}{word}"
 }
 
@@ -169,4 +176,11 @@ fn memory_line(links: Queues) -> Text {
   hits = links.cache.hits.with_noun("cache hit")
   misses = links.cache.misses.with_noun("miss", "misses")
   "Memory: {links.memory.size().with_noun("word")}, {hits}, {misses}.\n"
+}
+
+fn forwarded_line(links: Queues) -> Text {
+  if links.forward() is none { return "" }
+  count = links.operands.forwarded + links.indexes.forwarded
+  early = links.operands.early + links.indexes.early
+  "Forwarded: {count.with_noun("load")}, {early.with_commas()} before the result was queued.\n"
 }
