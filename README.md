@@ -60,6 +60,30 @@ only if the run finishes.
 | 3 | Output couldn't be written |
 | 141 | The report was piped to a program that had already quit. Memory isn't saved |
 
+## Forwarding
+
+A force loop updates atoms in place, so its loads keep meeting unfinished stores. This one uses the
+same crystal:
+
+    out/sfc assemble fetch examples/force_fetch.s --out /tmp/fetch.bin
+    out/sfc assemble compute examples/force_compute.s --out /tmp/compute.bin
+    out/sfc run /tmp/fetch.bin /tmp/compute.bin --memory /tmp/crystal.txt
+    out/sfc run /tmp/fetch.bin /tmp/compute.bin --memory /tmp/crystal.txt --forward 2
+
+In the first run, fetch spends 87.5% of its time behind a store, and deeper queues don't help. In the
+second, those loads take their places and fetch goes on. Both leave the same memory.
+
+| Options | Cycles | Mean lead, in operands |
+|-|-:|-:|
+| none | 4,640,498 | 2.9 |
+| `--depth 128` | 4,640,498 | 2.9 |
+| `--forward 2` | 989,532 | 30.5 |
+| `--forward 2 --depth 128` | 674,061 | 46.1 |
+
+With `--forward`, the report has one more line:
+
+    Forwarded: 37,631 loads, 37,627 before the result was queued.
+
 ## The machine
 
 | Queue | From | To | Holds |
@@ -102,6 +126,12 @@ A load takes its place in its queue at once, and arrives after memory's latency.
 paired with the nth result, and the write starts when both are queued. They keep their places until
 it's done, and until then a load of that address waits. The latency is `--hit` cycles if the word's
 line is in a direct-mapped cache, and `--miss` if not. A hit on a line that's on its way waits for it.
+
+With `--forward N`, from 1 to 1,000,000, a load of a word that has an unfinished store only waits for
+room in its queue. It gets the result of the latest store to that word before it, whatever is stored
+afterwards, and is neither a hit nor a miss. The value arrives N cycles after the load ran or that
+result was queued, whichever is later. Until then, a take of it waits because `a store has no result
+yet`, or because `a result is being forwarded`. Only the second counts as an outstanding request.
 
 If both streams are blocked with no memory request outstanding, the run stops:
 

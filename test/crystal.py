@@ -1,5 +1,5 @@
 #!/usr/bin/env python3
-"""Runs the example on 125,000 atoms, and checks every word against a direct calculation."""
+"""Runs the examples on 125,000 atoms, and checks every word against a direct calculation."""
 import os
 import pathlib
 import subprocess
@@ -16,9 +16,11 @@ def output_of(*command):
 image = output_of(sys.executable, examples / "crystal.py", "50")
 pathlib.Path("crystal.txt").write_text(image)
 for stream in ["fetch", "compute"]:
-    output_of(program, "assemble", stream, examples / f"{stream}.s", "--out", f"{stream}.bin")
+    for name in [stream, f"force_{stream}"]:
+        output_of(program, "assemble", stream, examples / f"{name}.s", "--out", f"{name}.bin")
 
 words = [int(word) for word in image.split("#")[0].split()]
+forces = words.copy()
 at = words[1]
 for atom in range(words[0]):
     neighbors = words[at + 1 : at + 1 + words[at]]
@@ -28,13 +30,17 @@ for atom in range(words[0]):
         for other in neighbors
         for axis in range(3)
     )
+    for other in neighbors:
+        pull = words[8 + 4 * other] - words[8 + 4 * atom]
+        forces[8 + 4 * atom + 3] += pull
+        forces[8 + 4 * other + 3] -= pull
 
 
-def cycles_with(options):
-    files = "fetch.bin compute.bin --memory crystal.txt --out after.txt"
+def cycles_with(options, prefix="", expected=words):
+    files = f"{prefix}fetch.bin {prefix}compute.bin --memory crystal.txt --out after.txt"
     report = output_of(program, "run", *files.split(), *options.split())
     after = pathlib.Path("after.txt")
-    assert [int(word) for word in after.read_text().split()] == words, options
+    assert [int(word) for word in after.read_text().split()] == expected, options
     after.unlink()
     return int(report.split()[2].replace(",", ""))
 
@@ -44,3 +50,12 @@ shallow, usual, deepest = map(cycles_with, ["--operand-depth 1", "", "--depth 65
 assert shallow > 5 * usual and usual > deepest, (shallow, usual, deepest)
 
 cycles_with("--depth 65536 --hit 1000000 --miss 1000000 --lines 1048576 --line-words 1048576")
+
+# Forces are updated in place, so deep queues only help if results are forwarded.
+plain, deep, forwarded, both = (
+    cycles_with(options, "force_", forces)
+    for options in ["", "--depth 65536", "--forward 2", "--depth 65536 --forward 2"]
+)
+assert deep > 0.99 * plain and plain > 4 * forwarded and forwarded > both, (plain, deep, forwarded, both)
+
+cycles_with("--depth 65536 --hit 1000000 --miss 1000000 --forward 1000000", "force_", forces)
