@@ -3,6 +3,7 @@
 
 must only panic explicitly
 
+import hint
 import ./cache { Cache, Cycle, Due, Latency }
 import ./memory { Memory }
 import ./ring { Depth, Ring }
@@ -86,6 +87,7 @@ pub inline fn Loads.load(
 fn Loads.forward(edit self, from: Memory, address: Size, now: Cycle, delay: Latency) {
   proved require address < from.size() and from.load(address) is none and not @ring.is_full()
 
+  hint.no_inline()  // Inside the machine's loop, it would slow the runs that don't forward.
   @forwarded += 1
   store = from.latest_store(address)
   if store < from.results.size {
@@ -108,6 +110,7 @@ pub inline fn Loads.deliver(edit self, value: Int, now: Cycle) {
 }
 
 fn answer_chain(edit loads: Ring<Loaded>, newest: Size, value: Int, now: Cycle, delay: Latency) {
+  hint.no_inline()
   var number = newest
   while number > 0 {
     place = number - 1 - loads.popped

@@ -143,10 +143,9 @@ pub inline fn Queues.take_operand(edit self, edit register: Int, now: Cycle) -> 
 
   if @operands.ring.is_empty() { return :operand_empty }
   match @operands.ring.at(0).answer {
-    :direct(_, arrives) if arrives > now => return :operand_in_flight
-    :forwarded(_, arrives) if arrives > now => return :operand_forwarding
+    :direct(value, due) => if due > now { return :operand_in_flight } else { register = value }
+    :forwarded(value, due) => if due > now { return :operand_forwarding } else { register = value }
     :awaited(_, _) => return :operand_no_result
-    :direct(value, _) | :forwarded(value, _) => register = value
   }
 
   @lead.operands.add(@operands.ring.size)
@@ -176,10 +175,9 @@ pub inline fn Queues.take_index(edit self, edit register: Int, now: Cycle) -> Ac
 
   if @indexes.ring.is_empty() { return :index_empty }
   match @indexes.ring.at(0).answer {
-    :direct(_, arrives) if arrives > now => return :index_in_flight
-    :forwarded(_, arrives) if arrives > now => return :index_forwarding
+    :direct(value, due) => if due > now { return :index_in_flight } else { register = value }
+    :forwarded(value, due) => if due > now { return :index_forwarding } else { register = value }
     :awaited(_, _) => return :index_no_result
-    :direct(value, _) | :forwarded(value, _) => register = value
   }
 
   _ = @indexes.pop()
@@ -268,6 +266,8 @@ pub inline fn Queues.finish_stores(edit self, now: Cycle) {
   claim if (old self).is_settled(now) { self == old self }
   claim terminates
 
+  // In most cycles none is due, and this saves setting up the loop.
+  if @writes.is_empty() or @writes.at(0) > now { return }
   while not @writes.is_empty() and @writes.at(0) <= now { @finish_store() }
 }
 
@@ -283,7 +283,7 @@ fn Queues.finish_store(edit self) {
 
 // Returns a later cycle in which memory answers a request, or none if none is outstanding. No store
 // finishes before that cycle, and no value arrives at the front of a queue.
-pub fn Queues.next_answer(self, now: Cycle) -> Due? {
+pub inline fn Queues.next_answer(self, now: Cycle) -> Due? {
   proved require @is_settled(now)
   claim (result is none) == @is_idle(now)
   claim if result is some(answer) { answer > now }
