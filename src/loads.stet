@@ -15,13 +15,15 @@ import ./traffic { Channel, Source }
 pub type Answer =
   | direct(value: Int, arrives: Due)  // It was read from memory, or sent.
   | forwarded(value: Int, arrives: Due)
-  | awaited(word: Size, earlier: Size)  // The store has no result yet.
+  | awaited(word: Size, earlier: Int)  // The store has no result yet.
 
 pub data Loaded { requested: Cycle, answer: Answer }
   where answer.arrives() is none or answer.arrives() is some(due) and requested <= due
 
 // It's none until the result is queued.
 pub fn Answer.arrives(self) -> Due? {
+  claim (result is none) == (@value() is none)
+
   match self {
     :direct(_, due) | :forwarded(_, due) => due
     :awaited(_, _) => none
@@ -40,15 +42,65 @@ pub type Loads {
 
   // For the next result to be queued, and each after it, the newest load that awaits it, or 0. It
   // only goes as far as the last result that's awaited.
-  chains: Ring<Size>,
+  chains: Ring<Int>,
 
-  // Where each value that was ever queued has to come from.
+  // Where each value that was ever queued has to come from, and every result so far.
   pub readonly sources: ProofOnly<List<Source>> = proof_only([]),
+  pub readonly results: ProofOnly<List<Int>> = proof_only([]),
 }
+  claim @sources.size == @ring.history.size and (@delay is not none or @chains.size == 0)
+
+  // A load has its source's value. It's only left waiting if that result hasn't been queued.
+  claim every n in 0..@sources.size {
+    @ring.history[n].answer.value() == @sources[n].value(@results)
+  }
+  claim @is_chained()
+  claim every method { @delay == old @delay and @depths() == (old self).depths() }
 
 pub spec fn Loads.channel(self) -> Channel { Channel { sent: @sources, taken: @ring.popped } }
 
+// Its own depth, and that of the address queue.
+pub spec fn Loads.depths(self) -> (Int, Int) { (@ring.depth(), @chains.depth()) }
+
+pub spec fn Answer.value(self) -> Int? {
+  match self {
+    :direct(value, _) | :forwarded(value, _) => value
+    :awaited(_, _) => none
+  }
+}
+
+// Each chain has all the loads that await its result, and no others.
+spec fn Loads.is_chained(self) -> Bool {
+  (every at in @chains.popped..@chains.history.size {
+    is_newest(
+      @chains.history[at],
+      :nth_result(@results.size + at - @chains.popped),
+      @sources,
+      @sources.size,
+    )
+  })
+    and every n in 0..@sources.size {
+      if @ring.history[n].answer is :awaited(_, earlier) {
+        n >= @ring.popped
+          and @sources[n] is :nth_result(store)
+          and 0 <= store < @results.size + @chains.size
+          and is_newest(earlier, @sources[n], @sources, n)
+      }
+    }
+}
+
+// Of the first `count` loads, this is the number of the last that has this source, or 0 if none
+// has.
+spec fn is_newest(number: Int, source: Source, sources: [Source], count: Int) -> Bool {
+  0 <= number <= count <= sources.size
+    and (number == 0 or sources[number - 1] == source)
+    and every n in number..count { sources[n] != source }
+}
+
 pub fn Loads.new(depth: Depth, address_depth: Depth, delay: Latency?) -> Loads {
+  claim result.channel() == Channel {} and result.results.size == 0
+  claim result.delay == delay and result.depths() == (depth, address_depth)
+
   Loads {
     ring: Ring.new(depth, Loaded { requested: 0, answer: :direct(0, 0) }),
     delay,
@@ -57,7 +109,8 @@ pub fn Loads.new(depth: Depth, address_depth: Depth, delay: Latency?) -> Loads {
 }
 
 pub inline fn Loads.send(edit self, value: Int, now: Cycle) {
-  proved require not @ring.is_full()
+  require @ring.size < @ring.depth()
+  claim @channel() == (old self).channel().with_sent(:known(value)) and @results == old @results
 
   @ring.push(Loaded { requested: now, answer: :direct(value, now) })
   @sources = proof_only(@sources + [:known(value)])
@@ -71,25 +124,69 @@ pub inline fn Loads.load(
   address: Size,
   now: Cycle,
 ) -> Bool {
-  proved require address < from.size() and not @ring.is_full()
+  require @ring.size < @ring.depth()
+  proved require address < from.size() and @follows(from)
+  claim result == (@delay is not none or from.load(address) is not none)
+  claim if result {
+    @channel() == (old self).channel().with_sent(from.source(address))
+  } else {
+    self == old self
+  }
+
+  claim @results == old @results
+  claim if result { queued_word(old self, self, from, address) }
+
+  // A load that's forwarded doesn't touch the cache.
+  claim if from.load(address) is none { through == old through }
+  claim through.least_latency() == (old through).least_latency()
 
   if from.load(address) is some(value) {
     @ring.push(Loaded { requested: now, answer: :direct(value, through.request(address, now)) })
-  } else {
-    delay = @delay else return false
-    @forward(from, address, now, delay)
+    @sources = proof_only(@sources + [from.source(address)])
+    return true
   }
 
-  @sources = proof_only(@sources + [from.source(address)])
+  delay = @delay else return false
+  @forward(from, address, now, delay)
   true
 }
 
+// It has been told of each of this memory's results, and has a chain for each store that can wait.
+pub spec fn Loads.follows(self, memory: Memory) -> Bool {
+  @results == memory.results.history and @depths().1 == memory.addresses.depth()
+}
+
+// One value was added to the queue. If it wasn't forwarded, it's one that memory allows a load to
+// have.
+pub spec fn queued_word(before: Loads, after: Loads, from: Memory, address: Int) -> Bool {
+  0 <= address < from.size()
+    and after.ring.history.size == before.ring.history.size + 1
+    and match after.ring.history[before.ring.history.size].answer {
+      :direct(value, _) => from.load(address) == value
+      else => before.delay is not none and from.load(address) is none
+    }
+}
+
 fn Loads.forward(edit self, from: Memory, address: Size, now: Cycle, delay: Latency) {
-  proved require address < from.size() and from.load(address) is none and not @ring.is_full()
+  require @ring.size < @ring.depth()
+  proved require address < from.size() and from.load(address) is none
+  proved require @follows(from) and @delay == delay
+  claim @channel() == (old self).channel().with_sent(from.source(address))
+  claim @results == old @results
+
+  // If its result is already queued, the delay counts from the load.
+  claim match @ring.history[old @sources.size].answer {
+    :direct(_, _) => false
+    :forwarded(_, arrives) => arrives == now + delay
+    :awaited(word, _) => word == address
+  }
+
+  claim terminates
 
   hint.no_inline()  // Inside the machine's loop, it would slow the runs that don't forward.
   @forwarded += 1
   store = from.latest_store(address)
+  @sources = proof_only(@sources + [from.source(address)])
   if store < from.results.size {
     @ring.push(Loaded { requested: now, answer: :forwarded(from.results.at(store), now + delay) })
     return
@@ -97,32 +194,121 @@ fn Loads.forward(edit self, from: Memory, address: Size, now: Cycle, delay: Late
 
   @early += 1
   chain = store - from.results.size
-  while @chains.size <= chain { @chains.push(0) }
+  reach_chain(edit @chains, chain)
   @ring.push(Loaded { requested: now, answer: :awaited(address, @chains.at(chain)) })
   @chains.set(chain, @ring.popped + @ring.size)
 }
 
-// Copies a result that has just been queued to each load that awaits it.
-pub inline fn Loads.deliver(edit self, value: Int, now: Cycle) {
-  if @delay is some(delay) and not @chains.is_empty() {
-    answer_chain(edit @ring, @chains.pop(), value, now, delay)
-  }
+// Adds empty chains, until there's one in this place.
+fn reach_chain(edit chains: Ring<Int>, place: Size) {
+  require place < chains.depth()
+  claim chains.size == max(old chains.size, place + 1)
+  claim chains.popped == old chains.popped and chains.depth() == (old chains).depth()
+  claim every at, newest in chains.history { newest == ((old chains).history.get(at) else 0) }
+  claim terminates
+
+  while chains.size <= place { chains.push(0) }
 }
 
-fn answer_chain(edit loads: Ring<Loaded>, newest: Size, value: Int, now: Cycle, delay: Latency) {
+// Copies a result that has just been queued to each load that awaits it.
+pub inline fn Loads.deliver(edit self, value: Int, now: Cycle) {
+  claim @results == old @results + [value] and @channel() == (old self).channel()
+
+  // The delay counts from the later of the load and the result, and no other load changes.
+  claim every n in 0..@sources.size {
+    if @sources[n] == :nth_result(old @results.size) {
+      @delay is some(delay)
+        and is_answered(@ring.history[n], (old @ring).history[n], value, now, delay)
+    } else {
+      @ring.history[n] == (old @ring).history[n]
+    }
+  }
+
+  if @delay is some(delay) and not @chains.is_empty() {
+    answer_chain(
+      edit @ring,
+      @chains.pop(),
+      value,
+      now,
+      delay,
+      @sources,
+      proof_only(Source.nth_result(@results.size)),
+    )
+  }
+
+  @results = proof_only(@results + [value])
+}
+
+spec fn is_answered(load: Loaded, was: Loaded, value: Int, now: Int, delay: Int) -> Bool {
+  load.requested == was.requested
+    and load.answer is :forwarded(given, arrives)
+    and given == value
+    and arrives == max(was.requested, now) + delay
+}
+
+fn answer_chain(
+  edit loads: Ring<Loaded>,
+  newest: Int,
+  value: Int,
+  now: Cycle,
+  delay: Latency,
+  sources: ProofOnly<List<Source>>,
+  source: ProofOnly<Source>,
+) {
+  proved require sources.size == loads.history.size
+    and is_newest(newest, source, sources, sources.size)
+  proved require every n in 0..sources.size {
+    if sources[n] == source {
+      n >= loads.popped
+        and loads.history[n].answer is :awaited(_, earlier)
+        and is_newest(earlier, source, sources, n)
+    }
+  }
+
+  claim loads.popped == old loads.popped
+    and loads.size == old loads.size
+    and loads.depth() == (old loads).depth()
+  claim every n in 0..sources.size {
+    if sources[n] == source {
+      is_answered(loads.history[n], (old loads).history[n], value, now, delay)
+    } else {
+      loads.history[n] == (old loads).history[n]
+    }
+  }
+
+  claim terminates
+
   hint.no_inline()
   var number = newest
   while number > 0 {
+    invariant 0 <= number <= sources.size and (number == 0 or sources[number - 1] == source)
+    invariant loads.popped == old loads.popped
+      and loads.size == old loads.size
+      and loads.depth() == (old loads).depth()
+    invariant every n in 0..sources.size {
+      if n >= number and sources[n] == source {
+        is_answered(loads.history[n], (old loads).history[n], value, now, delay)
+      } else {
+        loads.history[n] == (old loads).history[n]
+      }
+    }
+
+    decreases number
+
     place = number - 1 - loads.popped
     Loaded { requested, answer } = loads.at(place)
-    :awaited(_, earlier) = answer else panic("every load in a chain awaits its result")
+    :awaited(_, earlier) = answer else never
     loads.set(place, Loaded { requested, answer: :forwarded(value, max(requested, now) + delay) })
     number = earlier
   }
 }
 
 pub inline fn Loads.pop(edit self) -> Loaded {
-  proved require @ring.size > 0 and @ring.at(0).answer is not :awaited(_, _)
+  require @ring.size > 0
+  proved require @ring.at(0).answer is not :awaited(_, _)
+  claim result == (old @ring).at(0)
+    and result.answer.value() == (old self).channel().oldest(@results)
+  claim @channel() == (old self).channel().without_oldest() and @results == old @results
 
   @ring.pop()
 }

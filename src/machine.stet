@@ -54,8 +54,9 @@ pub type Machine {
   // Stores finish when they're due, and no sooner.
   claim @queues.is_settled(@now) and @queues.finished_none_early(@now)
 
-  // No queue's depth ever changes.
+  // No queue's depth ever changes, and nor does forwarding.
   claim every method { @queues.depths() == (old @queues).depths() }
+  claim every method { @queues.forward() == (old @queues).forward() }
 
 pub spec fn Machine.state(self) -> State {
   State { fetch: @fetch.side(), compute: @compute.side(), queued: @queues.traffic() }
@@ -75,7 +76,7 @@ pub fn Machine.new(
 ) -> Machine {
   require fetch.stream == :fetch, compute.stream == :compute
   claim result.start() == State.new(fetch, compute, image) and result.turns.size == 0
-  claim result.queues.depths() == depths
+  claim result.queues.depths() == depths and result.queues.forward() == timing.forward
   claim result.queues.cache.least_latency() == min(timing.hit, timing.miss)
 
   Machine {

@@ -66,6 +66,7 @@ pub fn Memory.load(self, address: Size) -> Int? {
   }
 
   claim if not @addresses.history.has(address) { result == @image[address] }
+  claim if result is not none { result == @source(address).value(@results.history) }
 
   word = @words[address]
   if word.last_store > @addresses.popped { none } else { word.value }
@@ -76,6 +77,8 @@ pub fn Memory.latest_store(self, address: Size) -> Size {
   proved require address < @size() and @load(address) is none
   claim result < @addresses.size
     and is_last(@addresses.history, @addresses.popped + result, address)
+
+  claim @source(address) == :nth_result(@addresses.popped + result)
 
   @words[address].last_store - 1 - @addresses.popped
 }

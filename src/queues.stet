@@ -5,7 +5,7 @@ must only panic explicitly
 
 import ./cache { Cache, Cycle, Due, Latency, Timing }
 import ./lead { Lead }
-import ./loads { Loads }
+import ./loads { Loads, queued_word }
 import ./memory { Memory }
 import ./ring { Depth, Ring }
 import ./traffic { Channel, Source, Traffic }
@@ -50,7 +50,12 @@ pub type Queues {
 }
   claim @writes.size == @memory.paired() and @writes.depth() == @memory.addresses.depth()
   claim @writes.popped == @memory.addresses.popped
-  claim every method { @depths() == (old self).depths() }
+  claim @operands.follows(@memory)
+    and @indexes.follows(@memory)
+    and @operands.delay == @indexes.delay
+  claim every method {
+    @depths() == (old self).depths() and @forward() == (old self).forward()
+  }
 
 pub spec fn Queues.depths(self) -> Depths {
   Depths {
@@ -78,6 +83,7 @@ pub spec fn Queues.traffic(self) -> Traffic {
 
 pub fn Queues.new(image: [Int], depths: Depths, timing: Timing) -> Queues {
   claim result.traffic() == Traffic { image } and result.depths() == depths
+  claim result.forward() == timing.forward
 
   Queues {
     memory: Memory.new(image, depths.address, depths.result),
@@ -110,17 +116,6 @@ pub inline fn Queues.load(edit self, address: Int, now: Cycle) -> Activity {
   if not (0 <= address < @memory.size()) { return :bad_address }
   if @operands.ring.is_full() { return :operand_full }
   if @operands.load(@memory, edit @cache, address, now) { :working } else { :unfinished_store }
-}
-
-// One value was added to the queue. If it wasn't forwarded, it's one that memory allows a load to
-// have.
-pub spec fn queued_word(before: Loads, after: Loads, from: Memory, address: Int) -> Bool {
-  0 <= address < from.size()
-    and after.ring.history.size == before.ring.history.size + 1
-    and match after.ring.history[before.ring.history.size].answer {
-      :direct(value, _) => from.load(address) == value
-      else => before.delay is not none and from.load(address) is none
-    }
 }
 
 pub inline fn Queues.send(edit self, value: Int, now: Cycle) -> Activity {
