@@ -7,7 +7,7 @@ import ./cache { Cycle }
 import ./instructions { Instruction, Program, register_count }
 import ./loads { Loads }
 import ./queues { Activity, Queue, Queues }
-import ./untimed { Side, traffic_after }
+import ./untimed { Side, fits, traffic_after }
 
 pub type Core {
   pub readonly program: Program,
@@ -58,7 +58,7 @@ pub inline fn Core.step(edit self, edit queues: Queues, now: Cycle) -> Activity 
 
   claim queues.delays_new_writes(old queues, now)
   claim @program == old @program and queues.depths() == (old queues).depths()
-  claim queues.forward() == (old queues).forward()
+  claim queues.forward() == (old queues).forward() and fits(queues.traffic(), queues.depths())
   claim (result is :bad_address) == side.uses_bad_address(was.image.size)
   claim (result is :zero_divisor) == side.divides_by_zero()
   claim result.queue == (old self).awaited(old queues, now)

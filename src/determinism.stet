@@ -1,12 +1,15 @@
-// The proof that timing never changes what a finished run computes.
+// The proof that timing never changes what a finished run computes, and that forwarding never stops
+// a run from finishing.
 //
-// Latencies, the cache and the queues' depths only choose the order of the streams' turns. Each
-// queue has one writer and one reader, so two turns that are both possible can be swapped. It
-// follows that an ending that's in reach stays in reach, whichever stream has the next turn.
+// Latencies, the cache, forwarding and the queues' depths only choose the order of the streams'
+// turns. Each queue has one writer and one reader, so two turns that are both possible can be
+// swapped. It follows that an ending that's in reach stays in reach, whichever stream goes next.
 
 import ./instructions { Stream }
-import ./machine { Machine }
-import ./untimed { State }
+import ./machine { Ending, Machine }
+import ./queues { Depths }
+import ./ring
+import ./untimed { State, fits }
 
 // Two machines that were given the same programs and memory, and have both finished, have the same
 // registers and words, and have sent the same values through their queues.
@@ -16,7 +19,7 @@ pub proof fn finished_runs_agree(a: Machine, b: Machine) {
   claim a.fetch.registers == b.fetch.registers and a.compute.registers == b.compute.registers
   claim a.queues.traffic() == b.queues.traffic()
 
-  others_can_follow(a, b)
+  others_can_follow(a, b, deepest)
   holds_latest_stores(a)
   holds_latest_stores(b)
 }
@@ -29,7 +32,30 @@ pub proof fn other_timing_is_harmless(finished: Machine, other: Machine) {
     other.queues.memory.addresses.size == other.queues.memory.results.size
   }
 
-  others_can_follow(finished, other)
+  others_can_follow(finished, other, deepest)
+}
+
+// If one of them has finished, another that forwards and has the same depths can only finish too,
+// or be stopped by its limit. It can't loop forever, since it never runs more instructions.
+pub proof fn forwarding_finishes_too(finished: Machine, other: Machine, ending: Ending) {
+  require finished.start() == other.start(), finished.has_finished()
+  require other.queues.forward() is not none, other.queues.depths() == finished.queues.depths()
+  require other.has_ended(ending)
+  claim ending is :finished | :cycle_limit
+  claim other.turns.size <= finished.turns.size
+
+  others_can_follow(finished, other, other.queues.depths())
+  other_timing_is_harmless(finished, other)
+  deadlock_is_real(other)
+}
+
+// With forwarding, a machine that's deadlocked couldn't go on even if memory took no time.
+pub proof fn deadlock_is_real(run: Machine) {
+  require run.queues.forward() is not none
+  claim if run.is_deadlocked() {
+    not run.state().allows(:fetch, run.queues.depths())
+      and not run.state().allows(:compute, run.queues.depths())
+  }
 }
 
 // A finished run leaves each word with the result of the latest store to it, or its first value.
@@ -40,12 +66,38 @@ pub proof fn holds_latest_stores(run: Machine) {
   }
 }
 
-proof fn others_can_follow(finished: Machine, other: Machine) {
-  require finished.start() == other.start(), finished.has_finished()
-  claim reaches(other.state(), finished.state(), finished.turns.size)
+const deepest = Depths {
+  operand: ring.max_depth,
+  index: ring.max_depth,
+  address: ring.max_depth,
+  result: ring.max_depth,
+  reply: ring.max_depth,
+}
 
-  reached_by_turns(finished.start(), finished.turns, finished.state(), 0)
-  in_reach_after_turns(other.start(), other.turns, finished.state(), finished.turns.size)
+proof fn others_can_follow(finished: Machine, other: Machine, room: Depths) {
+  require finished.start() == other.start(), finished.has_finished()
+  require is_within(finished.queues.depths(), room), is_within(other.queues.depths(), room)
+  claim reaches(other.state(), finished.state(), finished.turns.size - other.turns.size, room)
+
+  more_room(finished.start(), finished.turns, finished.queues.depths(), room)
+  more_room(other.start(), other.turns, other.queues.depths(), room)
+  reached_by_turns(finished.start(), finished.turns, finished.state(), 0, room)
+  in_reach_after_turns(other.start(), other.turns, finished.state(), finished.turns.size, room)
+}
+
+spec fn is_within(depths: Depths, room: Depths) -> Bool {
+  depths.operand <= room.operand
+    and depths.index <= room.index
+    and depths.address <= room.address
+    and depths.result <= room.result
+    and depths.reply <= room.reply
+}
+
+proof fn more_room(start: State, turns: [Stream], depths: Depths, room: Depths) {
+  require start.allows_all(turns, depths), is_within(depths, room)
+  claim start.allows_all(turns, room)
+
+  if turns.size > 0 { more_room(start, turns[..turns.size - 1], depths, room) }
 }
 
 spec fn both_halted(state: State) -> Bool {
@@ -63,64 +115,55 @@ spec fn keeps_roles(state: State) -> Bool {
     and every instruction in state.compute.code { instruction.op.owner != :fetch }
 }
 
-// Some order of at most this many turns leads from one state to the other.
-spec fn reaches(from: State, to: State, turns: Int) -> Bool {
+// Some order of just this many turns leads from one state to the other.
+spec fn reaches(from: State, to: State, turns: Int, room: Depths) -> Bool {
   decreases turns
   claim if result and both_halted(from) { from == to }
   claim if result and faults(from) { faults(to) }
 
-  if from == to { return true }
-  turns > 0
-    and (reaches(from.after(:fetch), to, turns - 1) or reaches(from.after(:compute), to, turns - 1))
+  if turns <= 0 { return turns == 0 and from == to }
+  (from.allows(:fetch, room) and reaches(from.after(:fetch), to, turns - 1, room))
+    or (from.allows(:compute, room) and reaches(from.after(:compute), to, turns - 1, room))
 }
 
-proof fn reached_by_turns(start: State, turns: [Stream], end: State, more: Int) {
-  require more >= 0, reaches(start.after_all(turns), end, more)
-  claim reaches(start, end, turns.size + more)
+proof fn reached_by_turns(start: State, turns: [Stream], end: State, more: Int, room: Depths) {
+  require start.allows_all(turns, room), reaches(start.after_all(turns), end, more, room)
+  claim reaches(start, end, turns.size + more, room)
 
   if turns.size > 0 {
-    reached_by_turns(start, turns[..turns.size - 1], end, more + 1)
+    reached_by_turns(start, turns[..turns.size - 1], end, more + 1, room)
   }
 }
 
-proof fn in_reach_after_turns(start: State, turns: [Stream], end: State, most: Int) {
-  require keeps_roles(start), both_halted(end), reaches(start, end, most)
-  claim keeps_roles(start.after_all(turns)) and reaches(start.after_all(turns), end, most)
+proof fn in_reach_after_turns(start: State, turns: [Stream], end: State, all: Int, room: Depths) {
+  require keeps_roles(start), both_halted(end), reaches(start, end, all, room)
+  require start.allows_all(turns, room)
+  claim keeps_roles(start.after_all(turns))
+  claim reaches(start.after_all(turns), end, all - turns.size, room)
 
   if turns.last() is some(last) {
     earlier = turns[..turns.size - 1]
-    in_reach_after_turns(start, earlier, end, most)
-    in_reach_after_turn(start.after_all(earlier), last, end, most)
+    in_reach_after_turns(start, earlier, end, all, room)
+    in_reach_after_turn(start.after_all(earlier), last, end, all - earlier.size, room)
   }
 }
 
-proof fn in_reach_after_turn(from: State, turn: Stream, end: State, most: Int) {
-  require keeps_roles(from), both_halted(end), reaches(from, end, most)
-  decreases most
-  claim reaches(from.after(turn), end, most)
+proof fn in_reach_after_turn(from: State, turn: Stream, end: State, left: Int, room: Depths) {
+  require keeps_roles(from), both_halted(end), reaches(from, end, left, room)
+  require from.allows(turn, room)
+  decreases left
+  claim reaches(from.after(turn), end, left - 1, room)
 
-  if from == end { return }
+  if reaches(from.after(turn), end, left - 1, room) { return }
 
-  // The known way to the end starts with `first`.
-  first: Stream = if reaches(from.after(:fetch), end, most - 1) { :fetch } else { :compute }
-  in_reach_after_turn(from.after(first), turn, end, most - 1)
-  spare_turn(from.after(turn), end, most - 1)
-  turns_commute(from)
+  // So the known way to the end starts with the other stream.
+  first: Stream = if turn is :fetch { :compute } else { :fetch }
+  turns_commute(from, room)
+  in_reach_after_turn(from.after(first), turn, end, left - 1, room)
 }
 
-proof fn spare_turn(from: State, to: State, turns: Int) {
-  decreases turns
-  claim if reaches(from, to, turns) { reaches(from, to, turns + 1) }
-
-  if turns > 0 {
-    spare_turn(from.after(:fetch), to, turns - 1)
-    spare_turn(from.after(:compute), to, turns - 1)
-  }
-}
-
-proof fn turns_commute(from: State) {
-  require keeps_roles(from)
-  claim from.after(:fetch) == from
-    or from.after(:compute) == from
-    or from.after(:fetch).after(:compute) == from.after(:compute).after(:fetch)
+proof fn turns_commute(from: State, room: Depths) {
+  require keeps_roles(from), from.allows(:fetch, room), from.allows(:compute, room)
+  claim from.after(:fetch).after(:compute) == from.after(:compute).after(:fetch)
+  claim from.after(:fetch).allows(:compute, room) and from.after(:compute).allows(:fetch, room)
 }

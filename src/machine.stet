@@ -7,7 +7,7 @@ import ./cache { Cycle, Timing }
 import ./core { Core }
 import ./instructions { Program, Stream }
 import ./queues { Activity, Depths, Queues }
-import ./untimed { State }
+import ./untimed { State, one_more_turn }
 
 pub type Ending = finished | unpaired | deadlock | fault | cycle_limit
 
@@ -46,6 +46,7 @@ pub type Machine {
   // The untimed machine, with the same turns, has the same registers and has queued the same
   // values. So every load so far got the result of the latest store to its address.
   claim @state() == @start().after_all(@turns)
+  claim @start().allows_all(@turns, @queues.depths())
   claim @fetch.program.stream == :fetch and @compute.program.stream == :compute
 
   // Each of a stream's cycles is counted once.
@@ -137,10 +138,16 @@ inline fn Machine.advance(edit self, limit: Cycle) -> Ending? {
   claim old @now <= @now <= max(limit, old @now)
   claim @start() == (old self).start()
 
+  spec start = @start()
+  spec depths = @queues.depths()
   fetch = @fetch.step(edit @queues, @now)
+  proof if fetch is :working { one_more_turn(start, @turns, :fetch, @state(), depths) }
   @turns = proof_only(if fetch is :working { @turns + [:fetch] } else { @turns })
+  prove @state() == start.after_all(@turns) and start.allows_all(@turns, depths)
   compute = @compute.step(edit @queues, @now)
+  proof if compute is :working { one_more_turn(start, @turns, :compute, @state(), depths) }
   @turns = proof_only(if compute is :working { @turns + [:compute] } else { @turns })
+  prove @state() == start.after_all(@turns) and start.allows_all(@turns, depths)
 
   if is_fault(fetch) or is_fault(compute) {
     @spend(fetch, compute, @now + 1)

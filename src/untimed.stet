@@ -1,7 +1,8 @@
-// What two programs mean: a machine with no clock, no cache and no limit on its queues. It's only
-// for claims, and shares no code with the emulator.
+// What two programs mean: a machine with no clock and no cache, whose queues' depths only decide
+// which turns may be taken. It's only for claims, and shares no code with the emulator.
 
 import ./instructions { Instruction, Op, Program, Stream, register_count }
+import ./queues { Depths }
 import ./traffic { Traffic }
 
 pub spec data Side { code: List<Instruction>, registers: List<Int>, at: Int }
@@ -121,4 +122,42 @@ pub spec fn State.after(self, stream: Stream) -> State {
 pub spec fn State.after_all(self, turns: [Stream]) -> State {
   last = turns.last() else return self
   @after_all(turns[..turns.size - 1]).after(last)
+}
+
+// A store takes no time here, so only an address or a result that has no partner needs a place.
+pub spec fn fits(queued: Traffic, depths: Depths) -> Bool {
+  queued.operands.sent.size - queued.operands.taken <= depths.operand
+    and queued.indexes.sent.size - queued.indexes.taken <= depths.index
+    and queued.replies.sent.size - queued.replies.taken <= depths.reply
+    and queued.addresses.size - queued.results.size <= depths.address
+    and queued.results.size - queued.addresses.size <= depths.result
+}
+
+// The stream's next instruction can run, and has room for anything that it queues.
+pub spec fn State.allows(self, stream: Stream, depths: Depths) -> Bool {
+  @side(stream).input(@queued) is not none and fits(@after(stream).queued, depths)
+}
+
+pub spec fn State.allows_all(self, turns: [Stream], depths: Depths) -> Bool {
+  opaque
+
+  last = turns.last() else return true
+  earlier = turns[..turns.size - 1]
+  @allows_all(earlier, depths) and @after_all(earlier).allows(last, depths)
+}
+
+// The turn that a stream has just taken can be added to the turns that led up to it.
+pub proof fn one_more_turn(
+  start: State,
+  turns: [Stream],
+  stream: Stream,
+  now: State,
+  depths: Depths,
+) {
+  spec was = start.after_all(turns)
+
+  require start.allows_all(turns, depths), fits(now.queued, depths)
+  require was.side(stream).input(was.queued) is not none, now == was.after(stream)
+
+  claim start.after_all(turns + [stream]) == now and start.allows_all(turns + [stream], depths)
 }
