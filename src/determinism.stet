@@ -79,9 +79,12 @@ proof fn others_can_follow(finished: Machine, other: Machine, room: Depths) {
   require is_within(finished.queues.depths(), room), is_within(other.queues.depths(), room)
   claim reaches(other.state(), finished.state(), finished.turns.size - other.turns.size, room)
 
+  // With this much room, the finished run's turns still lead to its end.
   more_room(finished.start(), finished.turns, finished.queues.depths(), room)
-  more_room(other.start(), other.turns, other.queues.depths(), room)
   reached_by_turns(finished.start(), finished.turns, finished.state(), 0, room)
+
+  // The other's turns are allowed too, so they keep that end in reach.
+  more_room(other.start(), other.turns, other.queues.depths(), room)
   in_reach_after_turns(other.start(), other.turns, finished.state(), finished.turns.size, room)
 }
 

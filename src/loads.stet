@@ -282,9 +282,6 @@ fn answer_chain(
   var number = newest
   while number > 0 {
     invariant 0 <= number <= sources.size and (number == 0 or sources[number - 1] == source)
-    invariant loads.popped == old loads.popped
-      and loads.size == old loads.size
-      and loads.depth() == (old loads).depth()
     invariant every n in 0..sources.size {
       if n >= number and sources[n] == source {
         is_answered(loads.history[n], (old loads).history[n], value, now, delay)
