@@ -141,25 +141,33 @@ If both streams are blocked with no memory request outstanding, the run stops:
 
 ## What's proved
 
-These hold for all programs, memories, depths and timings. The proofs start from the decoded programs
-and words that `Machine.new` is given. Several compare the emulator with src/untimed.stet, a short
-description of the instructions with no clock, cache or depths, so read that as part of them.
+These hold for all programs, memories, depths and timings, with or without forwarding. The proofs
+start from the decoded programs and words that `Machine.new` is given. Several compare the emulator
+with src/untimed.stet, a short description of the instructions with no clock or cache, so read that
+as part of them.
 
-- Every instruction that a run carries out does what that description says. A `load` or `load_index`
-  queues the result of the latest store to its address, or the word's first value if there was none.
-  `send`, `store`, `put` and `reply` queue their X, and a take gets the oldest value, unchanged.
-- A load never runs while a store to its address is unfinished. A store doesn't finish until it's
-  due, which is at least the cache's shorter latency after it was paired.
+- Every instruction that a run carries out does what that description says. A `load` or `load_index`,
+  forwarded or not, gets the result of the latest earlier store to its address, or the word's first
+  value if there was none, however late it's taken. `send`, `store`, `put` and `reply` queue their X,
+  and a take gets the oldest value, unchanged.
+- Without forwarding, a load never runs while a store to its address is unfinished. With it, a load
+  only waits for room in its queue, and no load is left awaiting a result that has been queued.
+- A store doesn't finish until it's due, which is at least the cache's shorter latency after it was
+  paired.
 - The nth result is written to the nth address, in order, and no other word changes. A run that
   finishes leaves no address or result behind, and each word has the result of its latest store.
 - Timing never changes what a finished run computes. Two finished runs of the same programs and
-  memory have the same words and registers, whatever their latencies, caches and depths. If one run
-  finishes, no other meets a fault or an unpaired store. With shallower queues it may deadlock.
+  memory have the same words and registers, whatever their latencies, caches, forwarding and depths.
+  If one run finishes, no other meets a fault or an unpaired store. With shallower queues, or without
+  forwarding, it may deadlock.
+- If one run finishes, another with forwarding and the same depths never deadlocks, and never runs
+  more instructions. So it finishes too, unless the cycle limit stops it first.
 - A queue gives its values back in order, keeps the depth that it was given, and never holds more
   than that. Running the machine allocates nothing.
 - If a cycle starts with both streams blocked, or one blocked and the other halted, and no memory
   request is outstanding, the machine stops there. It calls nothing else a deadlock. What the command
-  prints names the queue that blocks each stream, or says that the stream has halted.
+  prints names the queue that blocks each stream, or says that the stream has halted. A value that's
+  being forwarded counts as outstanding, and a load whose result isn't queued doesn't.
 - The machine stops in the first cycle in which a stream divides by zero or uses a word outside
   memory. It calls nothing else a fault, and a stream that it blames is at such an instruction.
 - A run ends with an unpaired store only if both streams have halted, no request is outstanding, and
@@ -177,11 +185,14 @@ Five assumptions are checked as it runs, three in the report and two in reading 
 ## What's only tested
 
 - The exact timing is compared with a plain cycle-by-cycle model, on generated programs. That
-  covers how long each load and store takes, the cache's hits and misses, the skipping of cycles in
-  which both streams wait, the reason that each cycle is counted under, and the lead.
-- With the same depths, timing neither causes nor cures a deadlock, on generated programs. Generated
-  jobs must also leave the same memory as one ordinary processor would.
-- The rest of the report's text has tests of its own. That includes the instruction and the reason
-  that follow a queue's name in a deadlock, and the lines about a fault or an unpaired store.
+  covers how long each load, store and forwarded value takes, the cache's hits and misses, the
+  skipping of cycles in which both streams wait, the reason that each cycle is counted under, the lead
+  and the counts of forwarded loads.
+- With the same depths, latencies neither cause nor cure a deadlock, on generated programs. Those that
+  finish are run again with forwarding, and have to finish within a limit. Generated jobs must also
+  leave the same memory as one ordinary processor would.
+- The rest of the report's text has tests of its own. That includes the instruction, the reason and
+  the word that follow a queue's name in a deadlock, and the lines about a fault or an unpaired store.
 - So do the assembler, reading and writing the file formats, and passing the files and options to the
-  machine. The example is checked against a direct calculation on 125,000 atoms.
+  machine. The examples are checked against a direct calculation on 125,000 atoms.
+- Millions of forwarded loads go through the deepest queues, kept full, within a time limit.
