@@ -3,7 +3,6 @@
 
 must only panic explicitly
 
-import hint
 import ./cache { Cache, Cycle, Due, Latency }
 import ./memory { Memory }
 import ./ring { Depth, Ring }
@@ -183,7 +182,6 @@ fn Loads.forward(edit self, from: Memory, address: Size, now: Cycle, delay: Late
 
   claim terminates
 
-  hint.no_inline()  // Inside the machine's loop, it would slow the runs that don't forward.
   @forwarded += 1
   store = from.latest_store(address)
   @sources = proof_only(@sources + [from.source(address)])
@@ -278,7 +276,6 @@ fn answer_chain(
 
   claim terminates
 
-  hint.no_inline()
   var number = newest
   while number > 0 {
     invariant 0 <= number <= sources.size and (number == 0 or sources[number - 1] == source)
