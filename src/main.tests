@@ -680,6 +680,22 @@ test "rows that tie are in the order of memory, no result and forwarding" with s
   })
 }
 
+test "the operand queue's rows tie in the same order" with scenarios {
+  with_tool(() => {
+    stdout = run_sources(
+      "load 0; store 1; load 1; store 2; load 2; a: jump a",
+      "take r1; put 1; take r1; take r1",
+      "--hit 2 --miss 2 --forward 3 --max-cycles 9",
+    ).stdout
+
+    expect stdout.contains("""
+      waiting on the operand queue: memory hasn't answered            2  22.2%
+        waiting on the operand queue: a store has no result yet         2  22.2%
+        waiting on the operand queue: a result is being forwarded       2  22.2%
+      """)
+  })
+}
+
 test "with --forward, the last line counts the loads, however the run ends" with scenarios {
   zeros = "0 loads, 0"
   (fetch, compute, counts) = each(

@@ -12,7 +12,8 @@ import ./traffic { Channel, Source, Traffic }
 
 pub type Queue = operand | index | address | result | reply
 
-// What a stream did in a cycle. `queue` is the one that it was waiting on, if any.
+// What a stream did in a cycle. `queue` is the one that it was waiting on, if any. Rows that tie in
+// a report are in this order.
 pub table Activity   | queue: Queue? | description: Str {
   working            | none          | "working"
   operand_full       | :operand      | "it's full"
