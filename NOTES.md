@@ -1,11 +1,17 @@
 # Notes
 
 ## Open questions
-None.
+1. What should `--forward` do with a load behind an unfinished `store_add`? The ticket doesn't say.
+   Passing on the bare result, as for a `store`, would break rules 1, 5 and 8. So the load gets the
+   word's new total, at the time when a `store`'s result would arrive. That flatters such a load,
+   which can have the total before memory could have read the old word. The other choice is to make
+   it wait for the store, which would change cycle counts and could bring back a deadlock that
+   forwarding cures. Runs that don't use both features are the same either way.
 
 ## Rules that must always hold
 1. A load never overtakes an unfinished store to the same address. Every load, forwarded or not, gets
-   the result of the latest earlier store to its word, or the word's first value if there was none.
+   what the latest earlier store to its word leaves there, or the word's first value if there was
+   none. A `store` leaves its result. A `store_add` leaves what the word held plus its result, wrapped.
 2. The nth store address is paired with the nth result, and stores finish in that order.
 3. A queue gives its values back in order, loses none, and never holds more than its depth. Its ring
    is made before the run, and never grows.
@@ -18,13 +24,17 @@ None.
    message that says where.
 8. A run that finishes without `--forward` also finishes with any N and the same depths, given enough
    cycles, and leaves the same memory.
+9. No addition is lost or made twice. After a finished run, a word that only `store_add` wrote holds
+   its first value plus every result paired with it, wrapped.
 
 ## Other rules
+- Every rule here about a store covers `store_add` too.
 - A store is unfinished from when its address is queued until its write has had its full memory
   latency. Without `--forward`, a load of that address waits for all of that time.
-- With `--forward N`, that load takes its place in its queue at once. It keeps the result of that
-  word's latest store, whatever is stored afterwards, and never touches the cache. The value arrives N
-  cycles after the later of the load and the result, even if the store finishes sooner.
+- With `--forward N`, that load takes its place in its queue at once. It keeps what that word's
+  latest store leaves there, whatever is stored afterwards, and never touches the cache. The value
+  arrives N cycles after the later of the load and that store's result, even if the store finishes
+  sooner.
 - A value that's being forwarded is an outstanding request. A load whose result isn't queued is not.
 - A take of a forwarded value waits on its own queue, first because `a store has no result yet`, and
   then because `a result is being forwarded`. A deadlock or a fault adds the word to the first. Rows
