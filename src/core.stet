@@ -39,8 +39,8 @@ pub inline fn Core.step(edit self, edit queues: Queues, now: Cycle) -> Activity 
   spec side = (old self).side()
   spec was = (old queues).traffic()
 
-  // It does what the untimed machine would. So a load queues the result of the latest store to its
-  // address, and a take gets the oldest value.
+  // It does what the untimed machine would. So a load queues what the latest store to its address
+  // leaves there, and a take gets the oldest value.
   claim if result is :working {
     side.input(was) is some(input)
       and @side() == side.after(input)
@@ -53,7 +53,7 @@ pub inline fn Core.step(edit self, edit queues: Queues, now: Cycle) -> Activity 
   claim if result is :working
       and side.instruction().op is :load | :load_index
       and queues.forward() is none {
-    every n in stores.popped..stores.history.size { stores.history[n] != side.x() }
+    every n in stores.popped..stores.history.size { stores.history[n].word != side.x() }
   }
 
   claim queues.delays_new_writes(old queues, now)

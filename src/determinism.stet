@@ -58,7 +58,7 @@ pub proof fn deadlock_is_real(run: Machine) {
   }
 }
 
-// A finished run leaves each word with the result of the latest store to it, or its first value.
+// A finished run leaves each word with what the latest store to it wrote, or its first value.
 pub proof fn holds_latest_stores(run: Machine) {
   require run.has_finished()
   claim every address, value in run.queues.memory.values() {

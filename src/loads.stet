@@ -43,15 +43,15 @@ pub type Loads {
   // only goes as far as the last result that's awaited.
   chains: Ring<Int>,
 
-  // Where each value that was ever queued has to come from, and every result so far.
+  // Where each value that was ever queued has to come from, and what each paired store writes.
   pub readonly sources: ProofOnly<List<Source>> = proof_only([]),
-  pub readonly results: ProofOnly<List<Int>> = proof_only([]),
+  pub readonly written: ProofOnly<List<Int>> = proof_only([]),
 }
   claim @sources.size == @ring.history.size and (@delay is not none or @chains.size == 0)
 
   // A load has its source's value. It's only left waiting if that result hasn't been queued.
   claim every n in 0..@sources.size {
-    @ring.history[n].answer.value() == @sources[n].value(@results)
+    @ring.history[n].answer.value() == @sources[n].value(@written)
   }
   claim @is_chained()
   claim every method { @delay == old @delay and @depths() == (old self).depths() }
@@ -73,7 +73,7 @@ spec fn Loads.is_chained(self) -> Bool {
   (every at in @chains.popped..@chains.history.size {
     is_newest(
       @chains.history[at],
-      :nth_result(@results.size + at - @chains.popped),
+      :nth_store(@written.size + at - @chains.popped),
       @sources,
       @sources.size,
     )
@@ -81,8 +81,8 @@ spec fn Loads.is_chained(self) -> Bool {
     and every n in 0..@sources.size {
       if @ring.history[n].answer is :awaited(_, earlier) {
         n >= @ring.popped
-          and @sources[n] is :nth_result(store)
-          and 0 <= store < @results.size + @chains.size
+          and @sources[n] is :nth_store(store)
+          and 0 <= store < @written.size + @chains.size
           and is_newest(earlier, @sources[n], @sources, n)
       }
     }
@@ -97,7 +97,7 @@ spec fn is_newest(number: Int, source: Source, sources: [Source], count: Int) ->
 }
 
 pub fn Loads.new(depth: Depth, address_depth: Depth, delay: Latency?) -> Loads {
-  claim result.channel() == Channel {} and result.results.size == 0
+  claim result.channel() == Channel {} and result.written.size == 0
   claim result.delay == delay and result.depths() == (depth, address_depth)
 
   Loads {
@@ -109,7 +109,7 @@ pub fn Loads.new(depth: Depth, address_depth: Depth, delay: Latency?) -> Loads {
 
 pub inline fn Loads.send(edit self, value: Int, now: Cycle) {
   require @ring.size < @ring.depth()
-  claim @channel() == (old self).channel().with_sent(:known(value)) and @results == old @results
+  claim @channel() == (old self).channel().with_sent(:known(value)) and @written == old @written
 
   @ring.push(Loaded { requested: now, answer: :direct(value, now) })
   @sources = proof_only(@sources + [:known(value)])
@@ -132,7 +132,7 @@ pub inline fn Loads.load(
     self == old self
   }
 
-  claim @results == old @results
+  claim @written == old @written
   claim if result { queued_word(old self, self, from, address) }
 
   // A load that's forwarded doesn't touch the cache.
@@ -150,9 +150,9 @@ pub inline fn Loads.load(
   true
 }
 
-// It has been told of each of this memory's results, and has a chain for each store that can wait.
+// It has been told of each of this memory's paired stores, and has a chain for each that can wait.
 pub spec fn Loads.follows(self, memory: Memory) -> Bool {
-  @results == memory.results.history and @depths().1 == memory.addresses.depth()
+  @written == memory.written and @depths().1 == memory.addresses.depth()
 }
 
 // One value was added to the queue. If it wasn't forwarded, it's one that memory allows a load to
@@ -171,7 +171,7 @@ fn Loads.forward(edit self, from: Memory, address: Size, now: Cycle, delay: Late
   proved require address < from.size() and from.load(address) is none
   proved require @follows(from) and @delay == delay
   claim @channel() == (old self).channel().with_sent(from.source(address))
-  claim @results == old @results
+  claim @written == old @written
 
   // If its result is already queued, the delay counts from the load.
   claim match @ring.history[old @sources.size].answer {
@@ -208,13 +208,13 @@ fn reach_chain(edit chains: Ring<Int>, place: Size) {
   while chains.size <= place { chains.push(0) }
 }
 
-// Copies a result that has just been queued to each load that awaits it.
+// Copies the value of a store that has just been paired to each load that awaits it.
 pub inline fn Loads.deliver(edit self, value: Int, now: Cycle) {
-  claim @results == old @results + [value] and @channel() == (old self).channel()
+  claim @written == old @written + [value] and @channel() == (old self).channel()
 
   // The delay counts from the later of the load and the result, and no other load changes.
   claim every n in 0..@sources.size {
-    if @sources[n] == :nth_result(old @results.size) {
+    if @sources[n] == :nth_store(old @written.size) {
       @delay is some(delay)
         and is_answered(@ring.history[n], (old @ring).history[n], value, now, delay)
     } else {
@@ -230,11 +230,11 @@ pub inline fn Loads.deliver(edit self, value: Int, now: Cycle) {
       now,
       delay,
       @sources,
-      proof_only(Source.nth_result(@results.size)),
+      proof_only(Source.nth_store(@written.size)),
     )
   }
 
-  @results = proof_only(@results + [value])
+  @written = proof_only(@written + [value])
 }
 
 spec fn is_answered(load: Loaded, was: Loaded, value: Int, now: Int, delay: Int) -> Bool {
@@ -301,8 +301,8 @@ pub inline fn Loads.pop(edit self) -> Loaded {
   require @ring.size > 0
   proved require @ring.at(0).answer is not :awaited(_, _)
   claim result == (old @ring).at(0)
-    and result.answer.value() == (old self).channel().oldest(@results)
-  claim @channel() == (old self).channel().without_oldest() and @results == old @results
+    and result.answer.value() == (old self).channel().oldest(@written)
+  claim @channel() == (old self).channel().without_oldest() and @written == old @written
 
   @ring.pop()
 }

@@ -44,7 +44,7 @@ pub type Machine {
   pub readonly turns: ProofOnly<List<Stream>> = proof_only([]),
 }
   // The untimed machine, with the same turns, has the same registers and has queued the same
-  // values. So every load so far got the result of the latest store to its address.
+  // values. So every load so far got what the latest store to its address leaves there.
   claim @state() == @start().after_all(@turns)
   claim @start().allows_all(@turns, @queues.depths())
   claim @fetch.program.stream == :fetch and @compute.program.stream == :compute

@@ -24,3 +24,32 @@ test "results that come before their addresses are paired in order" {
   memory.finish_store()
   expect memory.values() == [8, 0, 7] and memory.paired() == 0 and memory.results.size == 1
 }
+
+test "a store adds to what its word holds when it finishes, whichever half came first" {
+  var memory = Memory.new([100, 20], 5, 5)
+  early = each(0..=5)
+  results = [5, 1, 7, 30, 2]
+  for value in results[..early] { memory.queue_result(value) }
+  for (address, adds) in [(0, true), (1, true), (0, true), (0, false), (0, true)] {
+    memory.queue_address(address, adds)
+  }
+
+  for value in results[early..] { memory.queue_result(value) }
+  expect memory.values() == [100, 20]
+  for words in [[105, 20], [105, 21], [112, 21], [30, 21], [32, 21]] {
+    expect memory.load(0) is none
+    memory.finish_store()
+    expect memory.values() == words[..]
+  }
+}
+
+test "a store adds to one that finished while it had no result, and wraps" {
+  var memory = Memory.new([0], 2, 2)
+  memory.queue_address(0)
+  memory.queue_address(0, adds: true)
+  memory.queue_result(Int.max_value())
+  memory.finish_store()
+  memory.queue_result(1)
+  memory.finish_store()
+  expect memory.load(0) == Int.min_value()
+}

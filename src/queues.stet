@@ -70,15 +70,13 @@ pub spec fn Queues.depths(self) -> Depths {
 
 pub spec fn Queues.traffic(self) -> Traffic {
   Traffic {
-    image: @memory.image,
+    ..@memory.traffic(),
     operands: @operands.channel(),
     indexes: @indexes.channel(),
     replies: Channel {
       sent: @replies.history.map(value => Source.known(value)),
       taken: @replies.popped,
     },
-    addresses: @memory.addresses.history,
-    results: @memory.results.history,
   }
 }
 
@@ -133,7 +131,7 @@ pub inline fn Queues.send(edit self, value: Int, now: Cycle) -> Activity {
 pub inline fn Queues.take_operand(edit self, edit register: Int, now: Cycle) -> Activity {
   spec was = (old self).traffic()
   claim if result is :working {
-    was.operands.oldest(was.results) == register
+    was.operands.oldest(was.written) == register
       and @traffic() == Traffic { ..was, operands: was.operands.without_oldest() }
   }
 
@@ -165,7 +163,7 @@ pub inline fn Queues.load_index(edit self, address: Int, now: Cycle) -> Activity
 pub inline fn Queues.take_index(edit self, edit register: Int, now: Cycle) -> Activity {
   spec was = (old self).traffic()
   claim if result is :working {
-    was.indexes.oldest(was.results) == register
+    was.indexes.oldest(was.written) == register
       and @traffic() == Traffic { ..was, indexes: was.indexes.without_oldest() }
   }
 
@@ -194,7 +192,7 @@ pub inline fn Queues.reply(edit self, value: Int) -> Activity {
 pub inline fn Queues.take_reply(edit self, edit register: Int) -> Activity {
   spec was = (old self).traffic()
   claim if result is :working {
-    was.replies.oldest(was.results) == register
+    was.replies.oldest(was.written) == register
       and @traffic() == Traffic { ..was, replies: was.replies.without_oldest() }
   }
 
@@ -204,35 +202,38 @@ pub inline fn Queues.take_reply(edit self, edit register: Int) -> Activity {
 }
 
 // A write starts as soon as the later of its address and its result is queued.
-pub inline fn Queues.store(edit self, address: Int, now: Cycle) -> Activity {
+pub inline fn Queues.store(edit self, address: Int, now: Cycle, adds: Bool = false) -> Activity {
   spec was = (old self).traffic()
-  claim if result is :working {
-    @traffic() == Traffic { ..was, addresses: was.addresses + [address] }
-  }
+  claim if result is :working { @traffic() == was.with_store(address, adds) }
 
   claim @delays_new_writes(old self, now)
 
   if not (0 <= address < @memory.size()) { return :bad_address }
   if @memory.addresses.is_full() { return :address_full }
-  @memory.queue_address(address)
-  if @memory.paired() > @writes.size { @writes.push(@cache.request(address, now)) }
+  @memory.queue_address(address, adds)
+  if @memory.paired() > @writes.size {
+    written = @memory.results.at(@writes.size)
+    @operands.deliver(written, now)
+    @indexes.deliver(written, now)
+    @writes.push(@cache.request(address, now))
+  }
+
   :working
 }
 
 pub inline fn Queues.put(edit self, value: Int, now: Cycle) -> Activity {
   spec was = (old self).traffic()
-  claim if result is :working {
-    @traffic() == Traffic { ..was, results: was.results + [value] }
-  }
+  claim if result is :working { @traffic() == was.with_result(value) }
 
   claim @delays_new_writes(old self, now)
 
   if @memory.results.is_full() { return :result_full }
   @memory.queue_result(value)
-  @operands.deliver(value, now)
-  @indexes.deliver(value, now)
   if @memory.paired() > @writes.size {
-    @writes.push(@cache.request(@memory.addresses.at(@writes.size), now))
+    written = @memory.results.at(@writes.size)
+    @operands.deliver(written, now)
+    @indexes.deliver(written, now)
+    @writes.push(@cache.request(@memory.addresses.at(@writes.size).word, now))
   }
 
   :working

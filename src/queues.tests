@@ -1,9 +1,9 @@
 // Word 0 is 10, word 1 is 11, and so on. Each word has a cache line to itself.
-fn small_queues() -> Queues {
+fn small_queues(forward: Latency? = none) -> Queues {
   Queues.new(
     [10, 11, 12, 13],
     Depths { operand: 2, index: 1, address: 2, result: 2, reply: 1 },
-    Timing { hit: 1, miss: 10, lines: 4, line_words: 1 },
+    Timing { hit: 1, miss: 10, lines: 4, line_words: 1, forward },
   )
 }
 
@@ -41,6 +41,20 @@ test "a store is unfinished until its write is done, and waits for the one befor
   expect queues.load(each(0, 1), 39) == :unfinished_store
   queues.finish_stores(40)
   expect queues.memory.values() == [50, 51, 12, 13] and queues.load(1, 40) == :working
+}
+
+test "a load behind a store that adds is forwarded the total, before or after its result" {
+  var queues = small_queues(forward: 3), register = 0
+  expect queues.store(1, 0, adds: true) == :working and queues.load(1, 1) == :working
+  expect queues.store(1, 2, adds: true) == :working and queues.load_index(1, 3) == :working
+  expect queues.put(100, 4) == :working and queues.put(1000, 5) == :working
+  expect queues.load(1, 6) == :working
+
+  expect queues.take_operand(edit register, 6) == :operand_forwarding
+  expect queues.take_operand(edit register, 7) == :working and register == 111
+  expect queues.take_index(edit register, 8) == :working and register == 1111
+  expect queues.take_operand(edit register, 9) == :working and register == 1111
+  expect (queues.cache.hits, queues.cache.misses) == (1, 1)
 }
 
 test "a load behind the front of its queue is still outstanding" {

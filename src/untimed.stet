@@ -32,9 +32,9 @@ pub spec fn Side.faults(self, words: Int) -> Bool { @uses_bad_address(words) or 
 pub spec fn Side.input(self, queued: Traffic) -> Int? {
   if @has_halted() or @faults(queued.image.size) { return none }
   match @instruction().op {
-    :take_operand => queued.operands.oldest(queued.results)
-    :take_index => queued.indexes.oldest(queued.results)
-    :take_reply => queued.replies.oldest(queued.results)
+    :take_operand => queued.operands.oldest(queued.written)
+    :take_index => queued.indexes.oldest(queued.written)
+    :take_reply => queued.replies.oldest(queued.written)
     else => @x()
   }
 }
@@ -85,8 +85,8 @@ pub spec fn traffic_after(was: Traffic, op: Op, input: Int) -> Traffic {
     :load_index => Traffic { ..was, indexes: was.indexes.with_sent(was.source(input)) }
     :send => Traffic { ..was, operands: was.operands.with_sent(:known(input)) }
     :reply => Traffic { ..was, replies: was.replies.with_sent(:known(input)) }
-    :store => Traffic { ..was, addresses: was.addresses + [input] }
-    :put => Traffic { ..was, results: was.results + [input] }
+    :store => was.with_store(input, adds: false)
+    :put => was.with_result(input)
     :take_operand => Traffic { ..was, operands: was.operands.without_oldest() }
     :take_index => Traffic { ..was, indexes: was.indexes.without_oldest() }
     :take_reply => Traffic { ..was, replies: was.replies.without_oldest() }
@@ -129,8 +129,8 @@ pub spec fn fits(queued: Traffic, depths: Depths) -> Bool {
   queued.operands.sent.size - queued.operands.taken <= depths.operand
     and queued.indexes.sent.size - queued.indexes.taken <= depths.index
     and queued.replies.sent.size - queued.replies.taken <= depths.reply
-    and queued.addresses.size - queued.results.size <= depths.address
-    and queued.results.size - queued.addresses.size <= depths.result
+    and queued.stores.size - queued.results.size <= depths.address
+    and queued.results.size - queued.stores.size <= depths.result
 }
 
 // The stream's next instruction can run, and has room for anything that it queues.
