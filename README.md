@@ -114,6 +114,7 @@ are 0. X is B + N, written `r1`, `5` or `r1+5`. A TARGET is a label or an instru
 | 23 | `load_index X` | fetch | Queues word X as an index |
 | 24 | `take_index D` | fetch | D = the oldest index |
 | 25 | `take_reply D` | fetch | D = the oldest reply |
+| 26 | `store_add X` | fetch | Queues X as the address of a store that adds its result to the word |
 | 30 | `take D` | compute | D = the oldest operand |
 | 31 | `put X` | compute | Queues X as a store's result |
 | 32 | `reply X` | compute | Queues X as a reply |
@@ -127,11 +128,16 @@ paired with the nth result, and the write starts when both are queued. They keep
 it's done, and until then a load of that address waits. The latency is `--hit` cycles if the word's
 line is in a direct-mapped cache, and `--miss` if not. A hit on a line that's on its way waits for it.
 
+When a `store_add` finishes, its word becomes what it held just then plus the result, wrapping as
+`add` does. In every other way it's a store, with one cache request and the same latency, and the two
+kinds may be mixed on one word.
+
 With `--forward N`, from 1 to 1,000,000, a load of a word that has an unfinished store only waits for
-room in its queue. It gets the result of the latest store to that word before it, whatever is stored
-afterwards, and is neither a hit nor a miss. The value arrives N cycles after the load ran or that
-result was queued, whichever is later. Until then, a take of it waits because `a store has no result
-yet`, or because `a result is being forwarded`. Only the second counts as an outstanding request.
+room in its queue. It gets what the latest store to that word before it leaves there, which after a
+`store_add` is the new total, whatever is stored afterwards. It's neither a hit nor a miss. The value
+arrives N cycles after the load ran or that store's result was queued, whichever is later. Until
+then, a take of it waits because `a store has no result yet`, or because `a result is being
+forwarded`. Only the second counts as an outstanding request.
 
 If both streams are blocked with no memory request outstanding, the run stops:
 

@@ -99,6 +99,7 @@ pub inline fn Core.step(edit self, edit queues: Queues, now: Cycle) -> Activity 
     :load => activity = queues.load(x, now)
     :send => activity = queues.send(x, now)
     :store => activity = queues.store(x, now)
+    :store_add => activity = queues.store(x, now, adds: true)
     :load_index => activity = queues.load_index(x, now)
     :take_index => activity = queues.take_index(edit @registers[d], now)
     :take_reply => activity = queues.take_reply(edit @registers[d])
@@ -123,11 +124,11 @@ pub fn Core.is_blocked(self, queues: Queues, now: Cycle) -> Bool {
   claim result == (@awaited(queues, now) is not none)
 
   match @instruction().op {
-    :load | :load_index | :store if not (0 <= @x() < queues.memory.size()) => false
+    :load | :load_index | :store | :store_add if not (0 <= @x() < queues.memory.size()) => false
     :load => queues.operands.ring.is_full() or queues.holds_up_load(@x())
     :load_index => queues.indexes.ring.is_full() or queues.holds_up_load(@x())
     :send => queues.operands.ring.is_full()
-    :store => queues.memory.addresses.is_full()
+    :store | :store_add => queues.memory.addresses.is_full()
     :put => queues.memory.results.is_full()
     :reply => queues.replies.is_full()
     :take_operand => not queues.operands.can_take(now)
@@ -140,12 +141,15 @@ pub fn Core.is_blocked(self, queues: Queues, now: Cycle) -> Bool {
 // The queue that blocks the next instruction, if any does.
 pub spec fn Core.awaited(self, queues: Queues, now: Cycle) -> Queue? {
   op = @instruction().op
-  if op is :load | :load_index | :store and not (0 <= @x() < queues.memory.size()) { return none }
+  if op is :load | :load_index | :store | :store_add and not (0 <= @x() < queues.memory.size()) {
+    return none
+  }
+
   match op {
     :load | :send if queues.operands.ring.is_full() => :operand
     :load_index if queues.indexes.ring.is_full() => :index
     :load | :load_index if queues.forward() is none and queues.memory.load(@x()) is none => :address
-    :store if queues.memory.addresses.is_full() => :address
+    :store | :store_add if queues.memory.addresses.is_full() => :address
     :put if queues.memory.results.is_full() => :result
     :reply if queues.replies.is_full() => :reply
     :take_operand if not can_take(queues.operands, now) => :operand

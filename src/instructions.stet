@@ -53,6 +53,7 @@ pub table Op   | code: u8 | mnemonic: Str | shape: Shape | owner: Stream? {
   load_index   | 0x23     | "load_index"  | :x           | :fetch
   take_index   | 0x24     | "take_index"  | :d           | :fetch
   take_reply   | 0x25     | "take_reply"  | :d           | :fetch
+  store_add    | 0x26     | "store_add"   | :x           | :fetch
   take_operand | 0x30     | "take"        | :d           | :compute
   put          | 0x31     | "put"         | :x           | :compute
   reply        | 0x32     | "reply"       | :x           | :compute

@@ -23,6 +23,7 @@ test "a bad instruction is refused, with its position" {
   expect refusal([0, 0, 0], :fetch) == :incomplete
   expect refusal([0x0c, 0, 0, 0, 0, 0, 0, 0], :fetch) == :unknown_opcode
   expect refusal([0x20, 0, 0, 0, 0, 0, 0, 0], :compute) == :other_stream
+  expect refusal([0x26, 0, 0, 0, 0, 0, 0, 0], :compute) == :other_stream
   expect refusal([0x31, 0, 0, 0, 0, 0, 0, 0], :fetch) == :other_stream
   expect refusal([0x02, 16, 0, 0, 0, 0, 0, 0], :fetch) == :unknown_register
   expect refusal([0x02, 1, 16, 0, 0, 0, 0, 0], :fetch) == :unknown_register

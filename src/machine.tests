@@ -151,6 +151,7 @@ type Job =
   | add_through_pointer(Address)
   | add_constant(i8)
   | save_total(Address)
+  | add_total_to(Address)
   | save_where_compute_says(Address)
   | fetch_idles
   | compute_idles
@@ -165,6 +166,7 @@ fn sources(jobs: [Job]) -> (Text, Text) {
     }
     :add_constant(n) => ("send {n}", "{add}")
     :save_total(address) => ("store {address}", "put r1")
+    :add_total_to(address) => ("store_add {address}", "put r1")
     :save_where_compute_says(n) => ("take_reply r1; store r1", "put r1; reply {n}")
     :fetch_idles => ("set r3, 0; set r3, 0; set r3, 0", "")
     :compute_idles => ("", "set r3, 0; set r3, 0; set r3, 0")
@@ -182,6 +184,7 @@ fn one_at_a_time(jobs: [Job]) -> (List<Int>, Int) {
       :add_through_pointer(address) => total = total *% 3 +% words[(words[address] & 3) + 2]
       :add_constant(n) => total = total *% 3 +% Int(n)
       :save_total(address) | :save_where_compute_says(address) => words[address] = total
+      :add_total_to(address) => words[address] = words[address] +% total
       :fetch_idles | :compute_idles => {}
     }
   }
@@ -248,6 +251,7 @@ fn expect_like_model(
   (depths, timing) = (hardware.queue_depths(), hardware.timing())
   var model = Model {
     sides: [Side { code: fetch }, Side { code: compute }],
+    first_words: copy image[..],
     words: copy image[..],
     depths,
     timing,
@@ -401,9 +405,9 @@ test "a run that finishes without forwarding finishes with it, and leaves the sa
 // two words. So many loads await each result, in both queues, and results come early or never.
 test "crowds of forwarded loads agree with the model" {
   set_time_limit(120s)
-  fetch_lines = "load 0;load 0;load 1;load_index 0;load_index 1;store 0;store 0;store 1;take_index r1;set r2, 0".split(
-    ';'
-  ).list()
+  stores = each("store 0;store 0;store 1", "store_add 0;store_add 0;store 0;store_add 1")
+  choices = "load 0;load 0;load 1;load_index 0;load_index 1;{stores};take_index r1;set r2, 0"
+  fetch_lines = choices.split(';').list()
   var rng = random.new(5), endings = Set<Ending>()
   for _ in 0..400 {
     fetch = List.filled_by(rng.below(20), _ => "{fetch_lines[rng.below(fetch_lines.size)]}")
@@ -451,13 +455,14 @@ fn random_hardware(edit rng: random.Rng, forwards: Bool) -> Hardware {
 fn small(edit rng: random.Rng) -> Small { 1 + rng.below(4) }
 
 fn random_job(edit rng: random.Rng) -> Job {
-  match rng.below(10) {
+  match rng.below(12) {
     0..=2 => :add_word(rng.below(6))
     3 => :add_through_pointer(rng.below(6))
     4 => :add_constant(i8(rng.below(100)))
     5 | 6 => :save_total(rng.below(6))
     7 => :save_where_compute_says(rng.below(6))
-    8 => :fetch_idles
+    8 | 9 => :add_total_to(rng.below(6))
+    10 => :fetch_idles
     else => :compute_idles
   }
 }

@@ -20,21 +20,24 @@ pub type Value = own(value: Int, arrives: Int) | of_store(Int)
 
 pub data Entry { requested: Int, value: Value }
 
+pub data Store { address: Int, adds: Bool }
+
 pub data Model {
   sides: List<Side>,
+  first_words: List<Int>,
   words: List<Int>,
   depths: Depths,
   timing: Timing,
   now: Int = 0,
   operands: List<Entry> = [],
   indexes: List<Entry> = [],
-  addresses: List<Int> = [],
+  addresses: List<Store> = [],
   results: List<Int> = [],
   replies: List<Int> = [],
   writes_due: List<Int> = [],
 
   // Every address that was ever queued, and every result with the cycle in which it was.
-  all_addresses: List<Int> = [],
+  all_addresses: List<Store> = [],
   all_results: List<(Int, Int)> = [],
 
   // For each forwarded load, whether it ran before its result was queued.
@@ -53,8 +56,7 @@ pub fn Model.run(edit self, limit: Int) -> Ending {
   loop {
     while @writes_due.size > 0 and @writes_due[0] <= @now {
       _ = @writes_due.remove(0)
-      address = @addresses.remove(0)
-      @words[address] = @results.remove(0)
+      write(edit @words, @addresses.remove(0), @results.remove(0))
     }
 
     if has_faulted { return :fault }
@@ -81,13 +83,21 @@ pub fn Model.run(edit self, limit: Int) -> Ending {
   }
 }
 
+fn write(edit words: List<Int>, store: Store, given: Int) {
+  held = if store.adds { words[store.address] } else { 0 }
+  words[store.address] = Int.wrap(i128(held) + i128(given))
+}
+
 fn Model.step(edit self, side: Int) -> Activity {
   instruction = @sides[side].code.get(@sides[side].at) else return :halted
   Instruction { op, d, a, b, n } = copy instruction
   left = i128(@sides[side].registers[a])
   right = i128(@sides[side].registers[b])
   x = Int.wrap(right + i128(n))
-  if op is :load | :load_index | :store and (x < 0 or x >= @words.size) { return :bad_address }
+  if op is :load | :load_index | :store | :store_add and (x < 0 or x >= @words.size) {
+    return :bad_address
+  }
+
   if op is :div | :rem and x == 0 { return :zero_divisor }
 
   var written: i128? = none, jumps = false
@@ -123,10 +133,11 @@ fn Model.step(edit self, side: Int) -> Activity {
       if @operands.size == @depths.operand { return :operand_full }
       @operands.push(Entry { requested: @now, value: :own(x, @now) })
     }
-    :store => {
+    :store | :store_add => {
       if @addresses.size == @depths.address { return :address_full }
-      @addresses.push(x)
-      @all_addresses.push(x)
+      store = Store { address: x, adds: op is :store_add }
+      @addresses.push(store)
+      @all_addresses.push(store)
     }
     :put => {
       if @results.size == @depths.result { return :result_full }
@@ -169,7 +180,7 @@ fn Model.step(edit self, side: Int) -> Activity {
   }
 
   while @writes_due.size < @addresses.size and @writes_due.size < @results.size {
-    due = @request(@addresses[@writes_due.size])
+    due = @request(@addresses[@writes_due.size].address)
     @writes_due.push(due)
   }
 
@@ -180,13 +191,14 @@ fn Model.step(edit self, side: Int) -> Activity {
 
 // It's none if the load has to wait.
 fn Model.load(edit self, address: Int) -> Value? {
-  if not @addresses.has(address) {
+  if not @addresses.any(queued => queued.address == address) {
     arrives = @request(address)
     return Value.own(@words[address], arrives)
   }
 
   if @timing.forward is none { return none }
-  store = @all_addresses.find_last_where(stored => stored == address) else panic("it has a store")
+  store =
+    @all_addresses.find_last_where(stored => stored.address == address) else panic("it has a store")
   @forwards.push(store >= @all_results.size)
   Value.of_store(store)
 }
@@ -196,11 +208,18 @@ fn Model.delivery(self, entry: Entry) -> (Int, Int)? {
   match entry.value {
     :own(value, arrives) => (value, arrives)
     :of_store(store) => {
-      (value, queued) = try @all_results.get(store)
+      (_, queued) = try @all_results.get(store)
       delay = @timing.forward else panic("the load was forwarded")
-      (value, max(entry.requested, queued) + delay)
+      (@left_by(store), max(entry.requested, queued) + delay)
     }
   }
+}
+
+// What a store's word holds just after it has finished.
+fn Model.left_by(self, store: Int) -> Int {
+  var words = copy @first_words
+  for n in 0..=store { write(edit words, @all_addresses[n], @all_results[n].0) }
+  words[@all_addresses[store].address]
 }
 
 fn Model.is_on_its_way(self, entry: Entry) -> Bool {

@@ -20,7 +20,7 @@ pub spec fn Side.x(self) -> Int { Int.wrap(@register(@instruction().b) + @instru
 pub spec fn Side.has_halted(self) -> Bool { @instruction().op is :halt }
 
 pub spec fn Side.uses_bad_address(self, words: Int) -> Bool {
-  @instruction().op is :load | :load_index | :store and not (0 <= @x() < words)
+  @instruction().op is :load | :load_index | :store | :store_add and not (0 <= @x() < words)
 }
 
 pub spec fn Side.divides_by_zero(self) -> Bool { @instruction().op is :div | :rem and @x() == 0 }
@@ -86,6 +86,7 @@ pub spec fn traffic_after(was: Traffic, op: Op, input: Int) -> Traffic {
     :send => Traffic { ..was, operands: was.operands.with_sent(:known(input)) }
     :reply => Traffic { ..was, replies: was.replies.with_sent(:known(input)) }
     :store => was.with_store(input, adds: false)
+    :store_add => was.with_store(input, adds: true)
     :put => was.with_result(input)
     :take_operand => Traffic { ..was, operands: was.operands.without_oldest() }
     :take_index => Traffic { ..was, indexes: was.indexes.without_oldest() }
