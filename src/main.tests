@@ -713,6 +713,255 @@ test "with --forward, the last line counts the loads, however the run ends" with
   })
 }
 
+test "store_add has opcode 26, and only fetch may use it" with scenarios {
+  with_tool(() => {
+    write_file("a.s", "set r1, 1\nstore_add 0\nstore_add r1-1\nstore_add r1\n")
+    expect run_command("assemble fetch a.s --out a.bin") == CommandResult {}
+    expect read_file_bytes("a.bin") == concat([
+      [u8(0x01), 1, 0, 0, 1, 0, 0, 0],
+      [u8(0x26), 0, 0, 0, 0, 0, 0, 0],
+      [u8(0x26), 0, 0, 1, 0xff, 0xff, 0xff, 0xff],
+      [u8(0x26), 0, 0, 1, 0, 0, 0, 0],
+    ])
+
+    expect run_command("run a.bin a.bin")
+      == refused("a.bin: instruction 1, at byte 8: only the other stream can do that")
+    write_file("b.s", "put 1\nstore_add 0\n")
+    expect run_command("assemble compute b.s --out b.bin")
+      == refused("b.s: line 2: only the other stream can do that")
+  })
+}
+
+test "additions to one word are all kept" with scenarios {
+  with_tool(() => {
+    result = run_sources(
+      "set r1, 1; store_add 0; store_add r1-1; store_add r1",
+      "put 5; put 7; put 1",
+      "--out o --hit 2 --miss 10",
+      memory: "100 20",
+    )
+
+    expect result.exit_code == 0 and read_file("o") == "112\n21\n"
+    expect result.stdout == """
+      Finished after 11 cycles.
+
+      Compute took no operands.
+
+      Fetch      cycles  share
+        halted        7  63.6%
+        working       4  36.4%
+
+      Compute    cycles  share
+        halted        8  72.7%
+        working       3  27.3%
+
+      Queue      depth  peak  passed  left
+        operand     32     0       0     0
+        index       32     0       0     0
+        address     32     3       3     0
+        result      32     3       3     0
+        reply       32     0       0     0
+
+      Memory: 2 words, 2 cache hits, 1 miss.
+
+      """
+  })
+}
+
+test "a later run reads the total that was saved" with scenarios {
+  with_tool(() => {
+    fetch = "set r1, 1; store_add 0; store_add r1-1; store_add r1"
+    expect run_sources(fetch, "put 5; put 7; put 1", "--out o", memory: "100 20").exit_code == 0
+    saved = read_file("o") else panic("the run finished")
+    result = run_sources(
+      "load_index 0; take_index r1; load r1",
+      "halt",
+      "--hit 2 --miss 10",
+      memory: saved,
+    )
+
+    expect result.exit_code == 1
+    expect result.stdout == """
+      Fault after 12 cycles.
+        fetch used word 112, which is outside memory, at instruction 2 (load r1)
+        compute has halted
+
+      Compute took no operands.
+
+      Fetch                                                 cycles  share
+        waiting on the index queue: memory hasn't answered       9  75.0%
+        working                                                  2  16.7%
+        using a word outside memory                              1   8.3%
+
+      Compute   cycles   share
+        halted      12  100.0%
+
+      Queue      depth  peak  passed  left
+        operand     32     0       0     0
+        index       32     1       1     0
+        address     32     0       0     0
+        result      32     0       0     0
+        reply       32     0       0     0
+
+      Memory: 2 words, 0 cache hits, 1 miss.
+
+      """
+  })
+}
+
+test "store_add wraps, and mixes with store on one word" with scenarios {
+  with_tool(() => {
+    result = run_sources(
+      "set r1, 1; set r2, 2; store_add 0; store_add r1; store r1; store_add r1; store_add r2",
+      "put 1; put 3; put 10; put 4; sub r1, r0, 5; put r1",
+      "--out o --depth 2 --line-words 1 --hit 2 --miss 10",
+      memory: "9223372036854775807 6 50",
+    )
+
+    expect result.exit_code == 0 and read_file("o") == "-9223372036854775808\n14\n45\n"
+    expect result.stdout == """
+      Finished after 25 cycles.
+
+      Compute took no operands.
+
+      Fetch                                      cycles  share
+        halted                                       10  40.0%
+        waiting on the address queue: it's full       8  32.0%
+        working                                       7  28.0%
+
+      Compute                                   cycles  share
+        waiting on the result queue: it's full      10  40.0%
+        halted                                       9  36.0%
+        working                                      6  24.0%
+
+      Queue      depth  peak  passed  left
+        operand      2     0       0     0
+        index        2     0       0     0
+        address      2     2       5     0
+        result       2     2       5     0
+        reply        2     0       0     0
+
+      Memory: 3 words, 2 cache hits, 3 misses.
+
+      """
+  })
+}
+
+test "store_add waits for room in the address queue" with scenarios {
+  with_tool(() => {
+    result = run_sources(
+      "store 0; store_add 1; send 1",
+      "take r1; put r1; put r1",
+      "--address-depth 1 --hit 2 --miss 10",
+      memory: "0 0",
+    )
+
+    expect result.exit_code == 1
+    expect result.stdout == """
+      Deadlock after 1 cycle, with no memory request outstanding.
+        fetch is waiting on the address queue at instruction 1 (store_add 1): it's full
+        compute is waiting on the operand queue at instruction 0 (take r1): it's empty
+
+      Compute took no operands.
+
+      Fetch      cycles   share
+        working       1  100.0%
+
+      Compute                                     cycles   share
+        waiting on the operand queue: it's empty       1  100.0%
+
+      Queue      depth  peak  passed  left
+        operand     32     0       0     0
+        index       32     0       0     0
+        address      1     1       0     1
+        result      32     0       0     0
+        reply       32     0       0     0
+
+      Memory: 2 words, 0 cache hits, 0 misses.
+
+      """
+  })
+}
+
+test "store_add faults outside memory" with scenarios {
+  with_tool(() => {
+    result = run_sources("set r1, 1; store_add r1+1", "put 1", "--hit 2 --miss 10", memory: "0 0")
+
+    expect result.exit_code == 1
+    expect result.stdout == """
+      Fault after 2 cycles.
+        fetch used word 2, which is outside memory, at instruction 1 (store_add r1+1)
+        compute has halted
+
+      Compute took no operands.
+
+      Fetch                          cycles  share
+        working                           1  50.0%
+        using a word outside memory       1  50.0%
+
+      Compute    cycles  share
+        working       1  50.0%
+        halted        1  50.0%
+
+      Queue      depth  peak  passed  left
+        operand     32     0       0     0
+        index       32     0       0     0
+        address     32     0       0     0
+        result      32     1       0     1
+        reply       32     0       0     0
+
+      Memory: 2 words, 0 cache hits, 0 misses.
+
+      """
+  })
+}
+
+test "store_add can be left unpaired" with scenarios {
+  with_tool(() => {
+    result = run_sources("store_add 0; store_add 0", "put 9", "--hit 2 --miss 10", memory: "1")
+
+    expect result.exit_code == 1
+    expect result.stdout == """
+      Unpaired store after 10 cycles: both streams halted with no result for 1 address.
+
+      Compute took no operands.
+
+      Fetch      cycles  share
+        halted        8  80.0%
+        working       2  20.0%
+
+      Compute    cycles  share
+        halted        9  90.0%
+        working       1  10.0%
+
+      Queue      depth  peak  passed  left
+        operand     32     0       0     0
+        index       32     0       0     0
+        address     32     2       1     1
+        result      32     1       1     0
+        reply       32     0       0     0
+
+      Memory: 1 word, 0 cache hits, 1 miss.
+
+      """
+  })
+}
+
+test "a load behind a store_add gets the total, with or without forwarding" with scenarios {
+  options = each("", "--forward 1", "--forward 500")
+  pause = each("", "set r2, 9; a: sub r2, r2, 1; bne r2, r0, a")
+  with_tool(() => {
+    result = run_sources(
+      "store_add 0; store_add 0; load 0; store_add 0; store 1",
+      "{pause}; put 5; put 7; put 1000; take r1; put r1",
+      "--out o {options}",
+      memory: "100 20",
+    )
+
+    expect result.exit_code == 0 and read_file("o") == "1112\n112\n"
+  })
+}
+
 test "whatever fails, saved memory is the old file or the new one" with scenarios {
   with_tool(() => {
     expect run_sources("store 0", "put 1").exit_code == 0
