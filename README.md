@@ -84,6 +84,16 @@ With `--forward`, the report has one more line:
 
     Forwarded: 37,631 loads, 37,627 before the result was queued.
 
+## Adding in memory
+
+With `store_add`, memory does the adding, and the same force loop never loads a total:
+
+    out/sfc assemble fetch examples/force_add_fetch.s --out /tmp/fetch.bin
+    out/sfc assemble compute examples/force_add_compute.s --out /tmp/compute.bin
+    out/sfc run /tmp/fetch.bin /tmp/compute.bin --memory /tmp/crystal.txt
+
+It leaves the same memory in 822,546 cycles, or 674,042 with `--depth 128`.
+
 ## The machine
 
 | Queue | From | To | Holds |

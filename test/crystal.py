@@ -16,7 +16,7 @@ def output_of(*command):
 image = output_of(sys.executable, examples / "crystal.py", "50")
 pathlib.Path("crystal.txt").write_text(image)
 for stream in ["fetch", "compute"]:
-    for name in [stream, f"force_{stream}"]:
+    for name in [stream, f"force_{stream}", f"force_add_{stream}"]:
         output_of(program, "assemble", stream, examples / f"{name}.s", "--out", f"{name}.bin")
 
 words = [int(word) for word in image.split("#")[0].split()]
@@ -59,3 +59,9 @@ plain, deep, forwarded, both = (
 assert deep > 0.99 * plain and plain > 4 * forwarded and forwarded > both, (plain, deep, forwarded, both)
 
 cycles_with("--depth 65536 --hit 1000000 --miss 1000000 --forward 1000000", "force_", forces)
+
+# If memory does the adding, no load meets a store, so forwarding has nothing to do.
+added, added_and_forwarded, added_deep = (
+    cycles_with(options, "force_add_", forces) for options in ["", "--forward 2", "--depth 65536"]
+)
+assert plain > 4 * added and added == added_and_forwarded > added_deep, (plain, added, added_deep)

@@ -70,3 +70,19 @@ operands = sum((word + n) * (DEPTH + 1 - word) for n in rounds for word in place
 assert words == [indexes + operands] + [word + 1 for word in places], report
 assert [peak(report, queue) for queue in ["operand", "index", "address"]] == [DEPTH] * 3, report
 assert f"Forwarded: {2 * count:,} loads, {2 * count:,} before" in report, report
+
+# In each round, compute idles while the queues fill with additions to one word, and a load behind
+# each. So every load gets a total that depends on all the unfinished stores before it.
+compute_round = [
+    repeat("idles", "r1", 3 * DEPTH, ""),
+    repeat("puts", "r1", DEPTH, "put 3"),
+    repeat("takes", "r1", DEPTH, "take r2; add r3, r3, r2"),
+]
+report, words = run(
+    f"{repeat('a', 'r1', count, 'store_add 0; load 0')}; store 1",
+    f"{repeat('round', 'r4', ROUNDS, ';'.join(compute_round))}; put r3",
+    words=2, forward=3,
+)
+assert words == [3 * count, 3 * count * (count + 1) // 2], report
+assert [peak(report, queue) for queue in ["operand", "address"]] == [DEPTH] * 2, report
+assert f"Forwarded: {count:,} loads" in report, report
