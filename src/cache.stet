@@ -57,7 +57,7 @@ pub spec fn Cache.least_latency(self) -> Int { min(@hit, @miss) }
 
 // Starts a read or a write, and returns when it will be done. A hit on a line that's still on its
 // way has to wait for the line.
-pub fn Cache.request(edit self, address: Size, now: Cycle) -> Due {
+pub inline fn Cache.request(edit self, address: Size, now: Cycle) -> Due {
   claim result > now and result >= now + (old self).least_latency()
 
   block = address >> @shift

@@ -152,7 +152,9 @@ pub inline fn Loads.load(
 
 // It has been told of each of this memory's paired stores, and has a chain for each that can wait.
 pub spec fn Loads.follows(self, memory: Memory) -> Bool {
-  @written == memory.written and @depths().1 == memory.addresses.depth()
+  @written == memory.written
+    and @depths().1 == memory.addresses.depth()
+    and @written.size + @chains.size <= memory.stores.size
 }
 
 // One value was added to the queue. If it wasn't forwarded, it's one that memory allows a load to
@@ -233,6 +235,14 @@ pub inline fn Loads.deliver(edit self, value: Int, now: Cycle) {
       proof_only(Source.nth_store(@written.size)),
     )
   }
+
+  @written = proof_only(@written + [value])
+}
+
+// No load can await a store whose result came before its address, so only the claims are told.
+pub inline fn Loads.note_unawaited(edit self, value: ProofOnly<Int>) {
+  proved require @chains.size == 0
+  claim @written == old @written + [value] and @channel() == (old self).channel()
 
   @written = proof_only(@written + [value])
 }

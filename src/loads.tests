@@ -12,8 +12,7 @@ fn Bench.load(edit self, address: Size, now: Cycle) -> Bool {
 }
 
 fn Bench.put(edit self, value: Int, now: Cycle) {
-  @memory.queue_result(value)
-  @loads.deliver(value, now)
+  if @memory.queue_result(value) is some((_, written)) { @loads.deliver(written, now) }
 }
 
 fn Bench.answers(self) -> List<Answer> {

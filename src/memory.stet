@@ -122,16 +122,30 @@ pub fn Memory.queue_address(edit self, address: Size, adds: Bool = false) {
   @written = proof_only(after.written)
 }
 
-pub fn Memory.queue_result(edit self, value: Int) {
+// If the result has an address waiting for it, this returns that and the value to be written there.
+pub inline fn Memory.queue_result(edit self, value: Int) -> (Size, Int)? {
   proved require not @results.is_full()
   claim @traffic() == (old self).traffic().with_result(value)
   claim @addresses == old @addresses
+  claim match result {
+    some((_, written)) => @written == old @written + [written]
+    none => @written == old @written
+  }
 
   spec after = @traffic().with_result(value)
-  place = @results.size
-  @results.push(if place < @addresses.size { @outcome(@addresses.at(place), value) } else { value })
+  var write: (Size, Int)? = none
+  if @results.size < @addresses.size {
+    address = @addresses.at(@results.size)
+    written = @outcome(address, value)
+    @results.push(written)
+    write = (address.word, written)
+  } else {
+    @results.push(value)
+  }
+
   @given = proof_only(after.results)
   @written = proof_only(after.written)
+  write
 }
 
 // What the next store to be paired will write, if it has this address and this result.

@@ -4,8 +4,7 @@ test "a load waits for every unfinished store to its address, and for no other" 
   memory.queue_address(0)
   expect memory.load(0) is none and memory.load(1) == 20
 
-  memory.queue_result(11)
-  memory.queue_result(12)
+  expect memory.queue_result(11) == (0, 11) and memory.queue_result(12) == (0, 12)
   expect memory.load(0) is none
   memory.finish_store()
   expect memory.load(0) is none
@@ -15,7 +14,7 @@ test "a load waits for every unfinished store to its address, and for no other" 
 
 test "results that come before their addresses are paired in order" {
   var memory = Memory.new([0, 0, 0], 2, 3)
-  for value in [7, 8, 9] { memory.queue_result(value) }
+  for value in [7, 8, 9] { expect memory.queue_result(value) is none }
   expect memory.paired() == 0
   for address in [2, 0] { memory.queue_address(address) }
   expect memory.paired() == 2
@@ -29,12 +28,12 @@ test "a store adds to what its word holds when it finishes, whichever half came 
   var memory = Memory.new([100, 20], 5, 5)
   early = each(0..=5)
   results = [5, 1, 7, 30, 2]
-  for value in results[..early] { memory.queue_result(value) }
+  for value in results[..early] { _ = memory.queue_result(value) }
   for (address, adds) in [(0, true), (1, true), (0, true), (0, false), (0, true)] {
     memory.queue_address(address, adds)
   }
 
-  for value in results[early..] { memory.queue_result(value) }
+  for value in results[early..] { _ = memory.queue_result(value) }
   expect memory.values() == [100, 20]
   for words in [[105, 20], [105, 21], [112, 21], [30, 21], [32, 21]] {
     expect memory.load(0) is none
@@ -47,9 +46,9 @@ test "a store adds to one that finished while it had no result, and wraps" {
   var memory = Memory.new([0], 2, 2)
   memory.queue_address(0)
   memory.queue_address(0, adds: true)
-  memory.queue_result(Int.max_value())
+  _ = memory.queue_result(Int.max_value())
   memory.finish_store()
-  memory.queue_result(1)
+  expect memory.queue_result(1) == (0, Int.min_value())
   memory.finish_store()
   expect memory.load(0) == Int.min_value()
 }

@@ -212,9 +212,8 @@ pub inline fn Queues.store(edit self, address: Int, now: Cycle, adds: Bool = fal
   if @memory.addresses.is_full() { return :address_full }
   @memory.queue_address(address, adds)
   if @memory.paired() > @writes.size {
-    written = @memory.results.at(@writes.size)
-    @operands.deliver(written, now)
-    @indexes.deliver(written, now)
+    @operands.note_unawaited(proof_only(@memory.written[@memory.written.size - 1]))
+    @indexes.note_unawaited(proof_only(@memory.written[@memory.written.size - 1]))
     @writes.push(@cache.request(address, now))
   }
 
@@ -228,12 +227,10 @@ pub inline fn Queues.put(edit self, value: Int, now: Cycle) -> Activity {
   claim @delays_new_writes(old self, now)
 
   if @memory.results.is_full() { return :result_full }
-  @memory.queue_result(value)
-  if @memory.paired() > @writes.size {
-    written = @memory.results.at(@writes.size)
+  if @memory.queue_result(value) is some((address, written)) {
     @operands.deliver(written, now)
     @indexes.deliver(written, now)
-    @writes.push(@cache.request(@memory.addresses.at(@writes.size).word, now))
+    @writes.push(@cache.request(address, now))
   }
 
   :working
