@@ -49,6 +49,39 @@ pub type Memory {
           or word.value == @results.history[word.last_store - 1])
     }
   }
+  claim @links_additions() and @has_summed()
+
+// A store that adds names the one before it to its word. Once that has finished, the word holds
+// what the store adds to, until it finishes too.
+spec fn Memory.links_additions(self) -> Bool {
+  every n, address in @addresses.history {
+    match address.adds_to {
+      none => @stores[n].adds_to is none
+      some(earlier) => is_previous(@stores, earlier, n)
+        and @stores[n].adds_to is some(source)
+        and source
+          == (if earlier == 0 { :known(@image[address.word]) } else { :nth_store(earlier - 1) })
+        and (not (earlier <= @results.popped <= n)
+          or source.value(@written) == @words[address.word].value)
+    }
+  }
+}
+
+// This is the number of the last store to the same word before the nth, or 0 if there's none.
+spec fn is_previous(stores: [Store], number: Int, n: Int) -> Bool {
+  0 <= number <= n < stores.size
+    and (number == 0 or stores[number - 1].address == stores[n].address)
+    and every between in number..n { stores[between].address != stores[n].address }
+}
+
+spec fn Memory.has_summed(self) -> Bool {
+  every n, value in @written {
+    match @stores[n].adds_to {
+      none => value == @given[n]
+      some(source) => source.value(@written) is some(held) and value == Int.wrap(held + @given[n])
+    }
+  }
+}
 
 pub fn Memory.new(image: [Int], address_depth: Depth, result_depth: Depth) -> Memory {
   claim result.image == image
@@ -123,7 +156,7 @@ pub fn Memory.queue_address(edit self, address: Size, adds: Bool = false) {
 }
 
 // If the result has an address waiting for it, this returns that and the value to be written there.
-pub inline fn Memory.queue_result(edit self, value: Int) -> (Size, Int)? {
+pub fn Memory.queue_result(edit self, value: Int) -> (Size, Int)? {
   proved require not @results.is_full()
   claim @traffic() == (old self).traffic().with_result(value)
   claim @addresses == old @addresses
@@ -174,9 +207,15 @@ pub fn Memory.finish_store(edit self) {
   claim @addresses.history == old @addresses.history and @results.history == old @results.history
   claim @traffic() == (old self).traffic()
 
-  // The nth store's value goes to the nth address, and no other word changes.
-  claim @values() == (old self).values()
-    .with_item_at(@stores[old @addresses.popped].address, @written[old @addresses.popped])
+  // The nth result goes to the nth address, or is added to what that word holds just now. No other
+  // word changes.
+  spec store = (old @stores)[old @addresses.popped]
+  spec given = (old @given)[old @addresses.popped]
+  spec was = (old self).values()
+  claim @values() == was.with_item_at(
+    store.address,
+    if store.adds_to is none { given } else { Int.wrap(was[store.address] + given) },
+  )
 
   address = @addresses.pop()
   @words[address.word].value = @results.pop()
