@@ -159,19 +159,22 @@ If both streams are blocked with no memory request outstanding, the run stops:
 
 These hold for all programs, memories, depths and timings, with or without forwarding. The proofs
 start from the decoded programs and words that `Machine.new` is given. Several compare the emulator
-with src/untimed.stet, a short description of the instructions with no clock or cache, so read that
-as part of them.
+with src/untimed.stet and src/traffic.stet, a short description of the instructions with no clock or
+cache, so read that as part of them. A store here is a `store` or a `store_add`.
 
 - Every instruction that a run carries out does what that description says. A `load` or `load_index`,
-  forwarded or not, gets the result of the latest earlier store to its address, or the word's first
-  value if there was none, however late it's taken. `send`, `store`, `put` and `reply` queue their X,
-  and a take gets the oldest value, unchanged.
+  forwarded or not, gets what the latest earlier store to its address leaves there, or the word's
+  first value if there was none, however late it's taken. `send`, `store`, `store_add`, `put` and
+  `reply` queue their X, and a take gets the oldest value, unchanged.
 - Without forwarding, a load never runs while a store to its address is unfinished. With it, a load
   only waits for room in its queue, and no load is left awaiting a result that has been queued.
 - A store doesn't finish until it's due, which is at least the cache's shorter latency after it was
   paired.
-- The nth result is written to the nth address, in order, and no other word changes. A run that
-  finishes leaves no address or result behind, and each word has the result of its latest store.
+- The nth result is written to the nth address, in order, and no other word changes. For a
+  `store_add`, it's added to what the word holds as the store finishes, and wraps. A run that finishes
+  leaves no address or result behind, and each word has what its latest store left there.
+- No addition is lost or made twice. After a finished run, a word that only `store_add` wrote holds
+  its first value plus every result that was paired with it, wrapped.
 - Timing never changes what a finished run computes. Two finished runs of the same programs and
   memory have the same words and registers, whatever their latencies, caches, forwarding and depths.
   If one run finishes, no other meets a fault or an unpaired store. With shallower queues, or without
@@ -201,9 +204,9 @@ Five assumptions are checked as it runs, three in the report and two in reading 
 ## What's only tested
 
 - The exact timing is compared with a plain cycle-by-cycle model, on generated programs. That
-  covers how long each load, store and forwarded value takes, the cache's hits and misses, the
-  skipping of cycles in which both streams wait, the reason that each cycle is counted under, the lead
-  and the counts of forwarded loads.
+  covers how long each load, forwarded value and store of either kind takes, the cache's hits and
+  misses, the skipping of cycles in which both streams wait, the reason that each cycle is counted
+  under, the lead and the counts of forwarded loads.
 - With the same depths, latencies neither cause nor cure a deadlock, on generated programs. Those that
   finish are run again with forwarding, and have to finish within a limit. Generated jobs must also
   leave the same memory as one ordinary processor would.
@@ -211,4 +214,4 @@ Five assumptions are checked as it runs, three in the report and two in reading 
   the word that follow a queue's name in a deadlock, and the lines about a fault or an unpaired store.
 - So do the assembler, reading and writing the file formats, and passing the files and options to the
   machine. The examples are checked against a direct calculation on 125,000 atoms.
-- Millions of forwarded loads go through the deepest queues, kept full, within a time limit.
+- Millions of forwarded loads and additions go through the deepest queues, kept full, within a time limit.
