@@ -157,49 +157,56 @@ If both streams are blocked with no memory request outstanding, the run stops:
 
 ## What's proved
 
-These hold for all programs, memories, depths and timings, with or without forwarding. The proofs
-start from the decoded programs and words that `Machine.new` is given. Several compare the emulator
-with src/untimed.stet and src/traffic.stet, a short description of the instructions with no clock or
-cache, so read that as part of them. A store here is a `store` or a `store_add`.
+These hold for all programs, memories, depths and timings, with or without forwarding. They're about
+the machine, once it has been given its programs and words. Reading and writing files is only tested.
+A store here is a `store` or a `store_add`.
 
-- Every instruction that a run carries out does what that description says. A `load` or `load_index`,
-  forwarded or not, gets what the latest earlier store to its address leaves there, or the word's
-  first value if there was none, however late it's taken. `send`, `store`, `store_add`, `put` and
-  `reply` queue their X, and a take gets the oldest value, unchanged.
-- Without forwarding, a load never runs while a store to its address is unfinished. With it, a load
-  only waits for room in its queue, and no load is left awaiting a result that has been queued.
-- A store doesn't finish until it's due, which is at least the cache's shorter latency after it was
-  paired.
+Values:
+
+- Every instruction does what src/untimed.stet and src/traffic.stet say. Those are a short description
+  of the instructions with no clock or cache, which the proofs take on trust.
+- A `load` or `load_index` gets what the latest earlier store to its address leaves there, or the
+  word's first value if there was none. That holds even if it's forwarded, and however late it's taken.
 - The nth result is written to the nth address, in order, and no other word changes. For a
   `store_add`, it's added to what the word holds as the store finishes, and wraps. A run that finishes
   leaves no address or result behind, and each word has what its latest store left there.
 - No addition is lost or made twice. After a finished run, a word that only `store_add` wrote holds
   its first value plus every result that was paired with it, wrapped.
+- A queue gives its values back in order, keeps the depth that it was given, and never holds more
+  than that. Running the machine allocates nothing.
+
+Timing:
+
+- Without forwarding, a load never runs while a store to its address is unfinished. With it, a load
+  only waits for room in its queue, and its value is on its way once that store's result is queued.
+- A store takes at least `--hit` cycles, from when both its address and its result are queued.
 - Timing never changes what a finished run computes. Two finished runs of the same programs and
   memory have the same words and registers, whatever their latencies, caches, forwarding and depths.
   If one run finishes, no other meets a fault or an unpaired store. With shallower queues, or without
   forwarding, it may deadlock.
 - If one run finishes, another with forwarding and the same depths never deadlocks, and never runs
   more instructions. So it finishes too, unless the cycle limit stops it first.
-- A queue gives its values back in order, keeps the depth that it was given, and never holds more
-  than that. Running the machine allocates nothing.
+- Each stream's counted cycles add up to the length of the run.
+
+How a run ends:
+
 - If a cycle starts with both streams blocked, or one blocked and the other halted, and no memory
   request is outstanding, the machine stops there. It calls nothing else a deadlock. What the command
   prints names the queue that blocks each stream, or says that the stream has halted. A value that's
-  being forwarded counts as outstanding, and a load whose result isn't queued doesn't.
+  being forwarded counts as outstanding, and a load whose store has no result yet doesn't.
 - The machine stops in the first cycle in which a stream divides by zero or uses a word outside
   memory. It calls nothing else a fault, and a stream that it blames is at such an instruction.
 - A run ends with an unpaired store only if both streams have halted, no request is outstanding, and
-  addresses or results are left with no partners. The clock never passes its limit, and a run is only
-  stopped by the limit if it has reached it with something left to do, and isn't deadlocked.
-- The report's first word is the way that the run ended. `run` exits with 0, or saves memory, only if
-  the run finished, and the words that it saves are that run's. With `--out`, it exits with 0 only
-  after saving them.
-- Each stream's counted cycles add up to the length of the run.
-- The program's own code can't index out of range or overflow, except in a count of more than 2^56
-  events.
+  addresses or results are left with no partners.
+- A run never passes its cycle limit. The limit only stops a run that has reached it, has something
+  left to do, and isn't deadlocked.
+- `run` exits with 0, or saves memory, only if the run finished. With `--out`, it exits with 0 only
+  after handing that run's words to the code that saves them. That the file then holds those words,
+  and that a failed save is reported, is only tested.
 
-Five assumptions are checked as it runs, three in the report and two in reading text.
+The program's own code can't index out of range or overflow, except in a count of more than 2^56
+events. That doesn't rule out every crash. Five small assumptions, three in the report and two in
+reading text, are checked as it runs, and it would stop if one were false.
 
 ## What's only tested
 
@@ -210,8 +217,8 @@ Five assumptions are checked as it runs, three in the report and two in reading 
 - With the same depths, latencies neither cause nor cure a deadlock, on generated programs. Those that
   finish are run again with forwarding, and have to finish within a limit. Generated jobs must also
   leave the same memory as one ordinary processor would.
-- The rest of the report's text has tests of its own. That includes the instruction, the reason and
-  the word that follow a queue's name in a deadlock, and the lines about a fault or an unpaired store.
-- So do the assembler, reading and writing the file formats, and passing the files and options to the
+- The rest of the printed report has tests of its own. That includes the instruction, the reason and
+  the word that follow a queue's name in a deadlock, and all that's printed for any other ending.
+- So do the assembler, reading and writing files, and passing the files and options to the
   machine. The examples are checked against a direct calculation on 125,000 atoms.
 - Millions of forwarded loads and additions go through the deepest queues, kept full, within a time limit.
