@@ -30,3 +30,43 @@ NOTES.md names both of these, so they aren't counted as bugs.
 2. **A stream that's blocked for good isn't reported while the other loops.** Fetch `take_reply r1` with
    compute `jump 0` runs until it's interrupted, and then prints nothing. Any long run loses its report
    to Ctrl-C in the same way. `--max-cycles` does give one, but it has to be set beforehand.
+
+## 2027-01-07, at fbbbd19 (a second look at the same code)
+
+**No bug found.** This review looked where the one above didn't.
+
+### What was tried
+- All 256 opcodes in both streams, with the real ones' fields at and past their limits: 12,580
+  programs. Each was accepted or refused as README.md says, and each instruction that a report printed
+  assembled back to the same bytes.
+- 10,000 damaged copies of the example programs, against a separate assembler written for this review.
+  The two refused the same ones, and gave the same bytes for the rest.
+- 2,000 runs of the examples on 0 to 343 atoms, with uneven depths and random caches and latencies.
+  Memory matched a direct calculation, except where the index queue was one too shallow, which
+  deadlocked and saved nothing. Releases from before `store_add` and before `--forward` gave the same
+  reports and memory for every run that they support. Timed on ten jobs without `store_add`, today's
+  release is as fast as the one before it, to within the noise.
+- A run of 9 billion cycles with more than 2^32 loads and additions, a 4.4 GB memory file, and 200
+  million words (4 seconds, and 5 GB of memory). The counts and words were right.
+- About 50 odd command lines, with repeated, misspelled and out-of-range options, odd file names, and a
+  closed or full standard output.
+- Eight runs saving to one file at once, inputs and the output's folder replaced during a run, and
+  pipes that stalled for 35 seconds on the way in and out.
+
+### For the owner to decide
+An owner could fairly have wanted each of these, so they aren't counted as bugs. `;` is a line break.
+
+1. **An input that's empty or cut short can still give `Finished`.** An empty program halts at once. So
+   if both programs are piped in from an `assemble` that fails, `run` finishes after 0 cycles and saves
+   memory unchanged. One pipe that's named for both programs leaves compute's empty. A memory file of
+   `12345` that's cut to `123` is read as 123. Neither format marks its end, though an empty program
+   could be refused.
+2. **A bad `--out` is only found after the run.** With `--out missing/after.txt`, the whole run happens
+   and its report is printed. It then says that there's no such folder, and exits with 3. A long run
+   has to be repeated to get its memory.
+3. **`--out` can replace something without warning, in two odd cases.** `--out result.txt > result.txt`
+   exits with 0 and leaves only the words, so the report is lost. And `--out` is only compared with the
+   inputs at the start: made a link to the memory file during a run, it overwrote that file.
+4. **The lead's `most` isn't always the furthest that fetch got.** As README.md says, it's only measured
+   when compute takes an operand. With fetch `send 1; set r1, 30; a: load 0; sub r1, r1, 1; bne r1, r0, a`
+   and compute `take r1`, it's 1 operand, though 30 were queued later. The queue's `peak` does show 30.
