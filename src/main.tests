@@ -962,6 +962,166 @@ test "a load behind a store_add gets the total, with or without forwarding" with
   })
 }
 
+test "a forwarded total arrives when its store_add finishes" with scenarios {
+  with_tool(() => {
+    result = run_sources(
+      "store_add 0; load 0",
+      "put 5; take r1; a: sub r1, r1, 1; bne r1, r0, a",
+      "--out o --forward 2",
+      memory: "100 0",
+    )
+
+    expect result.exit_code == 0 and read_file("o") == "105\n0\n"
+    expect result.stdout == """
+      Finished after 411 cycles.
+
+      Fetch's lead    mean  most
+        in operands    1.0     1
+        in cycles    199.0   199
+
+      Fetch      cycles  share
+        halted      409  99.5%
+        working       2   0.5%
+
+      Compute                                                 cycles  share
+        working                                                  212  51.6%
+        waiting on the operand queue: memory hasn't answered     199  48.4%
+
+      Queue      depth  peak  passed  left
+        operand     32     1       1     0
+        index       32     0       0     0
+        address     32     1       1     0
+        result      32     1       1     0
+        reply       32     0       0     0
+
+      Memory: 2 words, 0 cache hits, 1 miss.
+      Forwarded: 1 load, 0 before the result was queued.
+
+      """
+  })
+}
+
+test "a total waits for the stores that its store_add is behind" with scenarios {
+  with_tool(() => {
+    result = run_sources(
+      "load 0; store 1; store_add 0; load_index 0; take_index r1; store r1",
+      "take r1; put 7; put r1; put 9",
+      "--out o --hit 2 --miss 10 --line-words 1 --forward 1",
+      memory: "1 0 0",
+    )
+
+    expect result.exit_code == 0 and read_file("o") == "2\n7\n9\n"
+    expect result.stdout == """
+      Finished after 32 cycles.
+
+      Fetch's lead   mean  most
+        in operands   1.0     1
+        in cycles    10.0    10
+
+      Fetch                                                    cycles  share
+        waiting on the index queue: a store has no result yet       9  28.1%
+        halted                                                      9  28.1%
+        waiting on the index queue: memory hasn't answered          8  25.0%
+        working                                                     6  18.8%
+
+      Compute                                                 cycles  share
+        halted                                                    18  56.3%
+        waiting on the operand queue: memory hasn't answered      10  31.3%
+        working                                                    4  12.5%
+
+      Queue      depth  peak  passed  left
+        operand     32     1       1     0
+        index       32     1       1     0
+        address     32     2       3     0
+        result      32     3       3     0
+        reply       32     0       0     0
+
+      Memory: 3 words, 1 cache hit, 3 misses.
+      Forwarded: 1 load, 1 before the result was queued.
+
+      """
+  })
+}
+
+test "a total that's ready just in time is still counted as being forwarded" with scenarios {
+  with_tool(() => {
+    result = run_sources(
+      "store_add 0; load 0",
+      "put 5; take r1",
+      "--out o --hit 2 --miss 10 --forward 9",
+      memory: "100",
+    )
+
+    expect result.exit_code == 0 and read_file("o") == "105\n"
+    expect result.stdout == """
+      Finished after 11 cycles.
+
+      Fetch's lead   mean  most
+        in operands   1.0     1
+        in cycles     9.0     9
+
+      Fetch      cycles  share
+        halted        9  81.8%
+        working       2  18.2%
+
+      Compute                                                      cycles  share
+        waiting on the operand queue: a result is being forwarded       9  81.8%
+        working                                                         2  18.2%
+
+      Queue      depth  peak  passed  left
+        operand     32     1       1     0
+        index       32     0       0     0
+        address     32     1       1     0
+        result      32     1       1     0
+        reply       32     0       0     0
+
+      Memory: 1 word, 0 cache hits, 1 miss.
+      Forwarded: 1 load, 0 before the result was queued.
+
+      """
+  })
+}
+
+test "a load whose latest store is a plain one doesn't wait for a store_add" with scenarios {
+  with_tool(() => {
+    result = run_sources(
+      "store_add 0; store 0; load 0; store 1",
+      "put 5; put 8; take r1; put r1",
+      "--out o --hit 2 --miss 10 --forward 2",
+      memory: "100 0",
+    )
+
+    expect result.exit_code == 0 and read_file("o") == "8\n8\n"
+    expect result.stdout == """
+      Finished after 10 cycles.
+
+      Fetch's lead   mean  most
+        in operands   1.0     1
+        in cycles     2.0     2
+
+      Fetch      cycles  share
+        halted        6  60.0%
+        working       4  40.0%
+
+      Compute                                                      cycles  share
+        working                                                         4  40.0%
+        halted                                                          4  40.0%
+        waiting on the operand queue: a result is being forwarded       2  20.0%
+
+      Queue      depth  peak  passed  left
+        operand     32     1       1     0
+        index       32     0       0     0
+        address     32     3       3     0
+        result      32     3       3     0
+        reply       32     0       0     0
+
+      Memory: 2 words, 2 cache hits, 1 miss.
+      Forwarded: 1 load, 0 before the result was queued.
+
+      """
+  })
+}
+
 test "whatever fails, saved memory is the old file or the new one" with scenarios {
   with_tool(() => {
     expect run_sources("store 0", "put 1").exit_code == 0
