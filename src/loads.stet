@@ -157,6 +157,18 @@ pub spec fn Loads.follows(self, memory: Memory) -> Bool {
     and @written.size + @chains.size <= memory.stores.size
 }
 
+// Each value that has arrived by now, if it's a `store_add`'s total, is from one that has finished.
+pub spec fn Loads.has_no_early_total(self, memory: Memory, now: Cycle) -> Bool {
+  every n in 0..@sources.size {
+    if @sources[n] is :nth_store(store)
+        and memory.is_addition(store)
+        and @ring.history[n].answer.arrives() is some(arrives)
+        and arrives <= now {
+      store < memory.addresses.popped
+    }
+  }
+}
+
 // One value was added to the queue. If it wasn't forwarded, it's one that memory allows a load to
 // have.
 pub spec fn queued_word(before: Loads, after: Loads, from: Memory, address: Int) -> Bool {

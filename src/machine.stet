@@ -55,6 +55,10 @@ pub type Machine {
   // Stores finish when they're due, and no sooner.
   claim @queues.is_settled(@now) and @queues.finished_none_early(@now)
 
+  // No load's value arrives before the `store_add` whose total it gets has finished.
+  claim @queues.operands.has_no_early_total(@queues.memory, @now)
+  claim @queues.indexes.has_no_early_total(@queues.memory, @now)
+
   // No queue's depth ever changes, and nor does forwarding.
   claim every method { @queues.depths() == (old @queues).depths() }
   claim every method { @queues.forward() == (old @queues).forward() }

@@ -103,6 +103,10 @@ pub spec fn Memory.traffic(self) -> Traffic {
 
 pub spec fn Memory.source(self, address: Int) -> Source { @traffic().source(address) }
 
+pub spec fn Memory.is_addition(self, n: Int) -> Bool {
+  0 <= n < @stores.size and @stores[n].adds_to is not none
+}
+
 // Returns none while a store to this address is unfinished.
 pub fn Memory.load(self, address: Size) -> Int? {
   proved require address < @size()

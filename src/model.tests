@@ -40,6 +40,9 @@ pub data Model {
   all_addresses: List<Store> = [],
   all_results: List<(Int, Int)> = [],
 
+  // When each write that was ever started is due.
+  all_writes_due: List<Int> = [],
+
   // For each forwarded load, whether it ran before its result was queued.
   forwards: List<Bool> = [],
 
@@ -150,13 +153,9 @@ fn Model.step(edit self, side: Int) -> Activity {
     }
     :take_operand => {
       if @operands.size == 0 { return :operand_empty }
-      (value, arrives) = @delivery(@operands[0]) else return :operand_no_result
+      (value, arrives, cause) = @delivery(@operands[0]) else return :operand_no_result
       if arrives > @now {
-        return if @operands[0].value is :own(_, _) {
-          :operand_in_flight
-        } else {
-          :operand_forwarding
-        }
+        return if cause is :memory { :operand_in_flight } else { :operand_forwarding }
       }
 
       @leads.push((@operands.size, @now - @operands[0].requested))
@@ -165,9 +164,9 @@ fn Model.step(edit self, side: Int) -> Activity {
     }
     :take_index => {
       if @indexes.size == 0 { return :index_empty }
-      (value, arrives) = @delivery(@indexes[0]) else return :index_no_result
+      (value, arrives, cause) = @delivery(@indexes[0]) else return :index_no_result
       if arrives > @now {
-        return if @indexes[0].value is :own(_, _) { :index_in_flight } else { :index_forwarding }
+        return if cause is :memory { :index_in_flight } else { :index_forwarding }
       }
 
       _ = @indexes.remove(0)
@@ -182,6 +181,7 @@ fn Model.step(edit self, side: Int) -> Activity {
   while @writes_due.size < @addresses.size and @writes_due.size < @results.size {
     due = @request(@addresses[@writes_due.size].address)
     @writes_due.push(due)
+    @all_writes_due.push(due)
   }
 
   if written is some(value) { @sides[side].registers[d] = Int.wrap(value) }
@@ -203,14 +203,22 @@ fn Model.load(edit self, address: Int) -> Value? {
   Value.of_store(store)
 }
 
-// An entry's value and when that arrives, or none if its store has no result yet.
-fn Model.delivery(self, entry: Entry) -> (Int, Int)? {
+type Cause = memory | forwarding
+
+// An entry's value, when that arrives and why it's no sooner, or none if its store has no result.
+fn Model.delivery(self, entry: Entry) -> (Int, Int, Cause)? {
   match entry.value {
-    :own(value, arrives) => (value, arrives)
+    :own(value, arrives) => (value, arrives, :memory)
     :of_store(store) => {
       (_, queued) = try @all_results.get(store)
       delay = @timing.forward else panic("the load was forwarded")
-      (@left_by(store), max(entry.requested, queued) + delay)
+      forwarded = max(entry.requested, queued) + delay
+      finishes = @all_writes_due[..store + 1].max() else panic("the store has started")
+      if @all_addresses[store].adds and finishes > forwarded {
+        (@left_by(store), finishes, :memory)
+      } else {
+        (@left_by(store), forwarded, :forwarding)
+      }
     }
   }
 }
@@ -223,7 +231,7 @@ fn Model.left_by(self, store: Int) -> Int {
 }
 
 fn Model.is_on_its_way(self, entry: Entry) -> Bool {
-  @delivery(entry) is some((_, arrives)) and arrives > @now
+  @delivery(entry) is some((_, arrives, _)) and arrives > @now
 }
 
 // A line of the cache holds the block that last missed in it.
