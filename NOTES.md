@@ -1,12 +1,7 @@
 # Notes
 
 ## Open questions
-1. What should `--forward` do with a load behind an unfinished `store_add`? The ticket doesn't say.
-   Passing on the bare result, as for a `store`, would break rules 1, 5 and 8. So the load gets the
-   word's new total, at the time when a `store`'s result would arrive. That flatters such a load,
-   which can have the total before memory could have read the old word. The other choice is to make
-   it wait for the store, which would change cycle counts and could bring back a deadlock that
-   forwarding cures. Runs that don't use both features are the same either way.
+None.
 
 ## Rules that must always hold
 1. A load never overtakes an unfinished store to the same address. Every load, forwarded or not, gets
@@ -26,19 +21,23 @@
    cycles, and leaves the same memory.
 9. No addition is lost or made twice. After a finished run, a word that only `store_add` wrote holds
    its first value plus every result paired with it, wrapped.
+10. No load's value arrives before the `store_add` whose total it gets has finished.
 
 ## Other rules
-- Every rule here about a store covers `store_add` too.
+- Every rule here about a store covers `store_add` too, unless it tells them apart.
 - A store is unfinished from when its address is queued until its write has had its full memory
   latency. Without `--forward`, a load of that address waits for all of that time.
 - With `--forward N`, that load takes its place in its queue at once. It keeps what that word's
   latest store leaves there, whatever is stored afterwards, and never touches the cache. The value
   arrives N cycles after the later of the load and that store's result, even if the store finishes
-  sooner.
+  sooner. If that store is a `store_add` that finishes later still, the value arrives as it finishes.
+  A plain `store` doesn't hold the value back, even if it's behind a `store_add`.
 - A value that's being forwarded is an outstanding request. A load whose result isn't queued is not.
 - A take of a forwarded value waits on its own queue, first because `a store has no result yet`, and
   then because `a result is being forwarded`. A deadlock or a fault adds the word to the first. Rows
   that tie follow their queue's `memory hasn't answered`, in that order.
+- If a `store_add` holds the value back, the take's whole wait after the result is queued is because
+  `memory hasn't answered`. On a tie, it's still because `a result is being forwarded`.
 - Fetch doesn't see a result that's queued in the same cycle. So a load in that cycle is counted as
   before the result, and a `take_index` as waiting for a store that has none.
 - With `--forward`, every report ends with a `Forwarded:` line, even if its counts are 0.

@@ -149,6 +149,10 @@ arrives N cycles after the load ran or that store's result was queued, whichever
 then, a take of it waits because `a store has no result yet`, or because `a result is being
 forwarded`. Only the second counts as an outstanding request.
 
+A total can't arrive before memory has done the adding. So if that store is a `store_add` that
+finishes later than the value would have arrived, the value arrives in the cycle when it finishes. A
+take's whole wait after the result is queued is then because `memory hasn't answered`.
+
 If both streams are blocked with no memory request outstanding, the run stops:
 
     Deadlock after 0 cycles, with no memory request outstanding.

@@ -14,6 +14,7 @@ import ./traffic { Channel, Source }
 pub type Answer =
   | direct(value: Int, arrives: Due)  // It was read from memory, or sent.
   | forwarded(value: Int, arrives: Due)
+  | added(value: Int, arrives: Due)    // It's forwarded, but memory takes longer to do the adding.
   | awaited(word: Size, earlier: Int)  // The store has no result yet.
 
 pub data Loaded { requested: Cycle, answer: Answer }
@@ -24,9 +25,26 @@ pub fn Answer.arrives(self) -> Due? {
   claim (result is none) == (@value() is none)
 
   match self {
-    :direct(_, due) | :forwarded(_, due) => due
+    :direct(_, due) | :forwarded(_, due) | :added(_, due) => due
     :awaited(_, _) => none
   }
+}
+
+// The answer to a forwarded load, which forwarding alone would deliver at `due`. If its store adds,
+// `added` is when that finishes.
+fn Answer.of_store(value: Int, due: Due, added: Due?) -> Answer {
+  if added is some(finish) and finish > due {
+    :added(value, finish)
+  } else {
+    :forwarded(value, due)
+  }
+}
+
+// When the paired store that has `place` others ahead of it finishes, or none if it doesn't add.
+inline fn added_at(from: Memory, writes: Ring<Due>, place: Size) -> Due? {
+  proved require place < writes.size and writes.size == from.paired()
+
+  if from.addresses.at(place).adds_to is none { none } else { writes.at(place) }
 }
 
 pub type Loads {
@@ -63,7 +81,7 @@ pub spec fn Loads.depths(self) -> (Int, Int) { (@ring.depth(), @chains.depth()) 
 
 pub spec fn Answer.value(self) -> Int? {
   match self {
-    :direct(value, _) | :forwarded(value, _) => value
+    :direct(value, _) | :forwarded(value, _) | :added(value, _) => value
     :awaited(_, _) => none
   }
 }
@@ -115,16 +133,18 @@ pub inline fn Loads.send(edit self, value: Int, now: Cycle) {
   @sources = proof_only(@sources + [:known(value)])
 }
 
-// Returns false, and changes nothing, if the load has to wait for a store to finish.
+// Returns false, and changes nothing, if the load has to wait for a store to finish. `writes` says
+// when each paired store will.
 pub inline fn Loads.load(
   edit self,
   from: Memory,
+  writes: Ring<Due>,
   edit through: Cache,
   address: Size,
   now: Cycle,
 ) -> Bool {
   require @ring.size < @ring.depth()
-  proved require address < from.size() and @follows(from)
+  proved require address < from.size() and @follows(from) and writes.size == from.paired()
   claim result == (@delay is not none or from.load(address) is not none)
   claim if result {
     @channel() == (old self).channel().with_sent(from.source(address))
@@ -146,7 +166,7 @@ pub inline fn Loads.load(
   }
 
   delay = @delay else return false
-  @forward(from, address, now, delay)
+  @forward(from, writes, address, now, delay)
   true
 }
 
@@ -180,10 +200,17 @@ pub spec fn queued_word(before: Loads, after: Loads, from: Memory, address: Int)
     }
 }
 
-fn Loads.forward(edit self, from: Memory, address: Size, now: Cycle, delay: Latency) {
+fn Loads.forward(
+  edit self,
+  from: Memory,
+  writes: Ring<Due>,
+  address: Size,
+  now: Cycle,
+  delay: Latency,
+) {
   require @ring.size < @ring.depth()
   proved require address < from.size() and from.load(address) is none
-  proved require @follows(from) and @delay == delay
+  proved require @follows(from) and writes.size == from.paired() and @delay == delay
   claim @channel() == (old self).channel().with_sent(from.source(address))
   claim @written == old @written
 
@@ -191,6 +218,8 @@ fn Loads.forward(edit self, from: Memory, address: Size, now: Cycle, delay: Late
   claim match @ring.history[old @sources.size].answer {
     :direct(_, _) => false
     :forwarded(_, arrives) => arrives == now + delay
+    :added(_, arrives) =>
+      arrives > now + delay and arrives == added_at(from, writes, from.latest_store(address))
     :awaited(word, _) => word == address
   }
 
@@ -200,7 +229,8 @@ fn Loads.forward(edit self, from: Memory, address: Size, now: Cycle, delay: Late
   store = from.latest_store(address)
   @sources = proof_only(@sources + [from.source(address)])
   if store < from.results.size {
-    @ring.push(Loaded { requested: now, answer: :forwarded(from.results.at(store), now + delay) })
+    answer = Answer.of_store(from.results.at(store), now + delay, added_at(from, writes, store))
+    @ring.push(Loaded { requested: now, answer })
     return
   }
 
@@ -223,14 +253,16 @@ fn reach_chain(edit chains: Ring<Int>, place: Size) {
 }
 
 // Copies the value of a store that has just been paired to each load that awaits it.
-pub inline fn Loads.deliver(edit self, value: Int, now: Cycle) {
+pub inline fn Loads.deliver(edit self, from: Memory, writes: Ring<Due>, value: Int, now: Cycle) {
+  proved require writes.size > 0 and writes.size == from.paired()
   claim @written == old @written + [value] and @channel() == (old self).channel()
 
   // The delay counts from the later of the load and the result, and no other load changes.
+  spec added = added_at(from, writes, writes.size - 1)
   claim every n in 0..@sources.size {
     if @sources[n] == :nth_store(old @written.size) {
       @delay is some(delay)
-        and is_answered(@ring.history[n], (old @ring).history[n], value, now, delay)
+        and is_answered(@ring.history[n], (old @ring).history[n], value, added, now, delay)
     } else {
       @ring.history[n] == (old @ring).history[n]
     }
@@ -241,6 +273,7 @@ pub inline fn Loads.deliver(edit self, value: Int, now: Cycle) {
       edit @ring,
       @chains.pop(),
       value,
+      added_at(from, writes, writes.size - 1),
       now,
       delay,
       @sources,
@@ -259,17 +292,27 @@ pub inline fn Loads.note_unawaited(edit self, value: ProofOnly<Int>) {
   @written = proof_only(@written + [value])
 }
 
-spec fn is_answered(load: Loaded, was: Loaded, value: Int, now: Int, delay: Int) -> Bool {
-  load.requested == was.requested
-    and load.answer is :forwarded(given, arrives)
-    and given == value
-    and arrives == max(was.requested, now) + delay
+spec fn is_answered(
+  load: Loaded,
+  was: Loaded,
+  value: Int,
+  added: Due?,
+  now: Int,
+  delay: Int,
+) -> Bool {
+  due = max(was.requested, now) + delay
+  load.requested == was.requested and load.answer.value() == value and match load.answer {
+    :forwarded(_, arrives) => arrives == due and (added else due) <= due
+    :added(_, arrives) => arrives == added and arrives > due
+    else => false
+  }
 }
 
 fn answer_chain(
   edit loads: Ring<Loaded>,
   newest: Int,
   value: Int,
+  added: Due?,
   now: Cycle,
   delay: Latency,
   sources: ProofOnly<List<Source>>,
@@ -290,7 +333,7 @@ fn answer_chain(
     and loads.depth() == (old loads).depth()
   claim every n in 0..sources.size {
     if sources[n] == source {
-      is_answered(loads.history[n], (old loads).history[n], value, now, delay)
+      is_answered(loads.history[n], (old loads).history[n], value, added, now, delay)
     } else {
       loads.history[n] == (old loads).history[n]
     }
@@ -303,7 +346,7 @@ fn answer_chain(
     invariant 0 <= number <= sources.size and (number == 0 or sources[number - 1] == source)
     invariant every n in 0..sources.size {
       if n >= number and sources[n] == source {
-        is_answered(loads.history[n], (old loads).history[n], value, now, delay)
+        is_answered(loads.history[n], (old loads).history[n], value, added, now, delay)
       } else {
         loads.history[n] == (old loads).history[n]
       }
@@ -314,7 +357,8 @@ fn answer_chain(
     place = number - 1 - loads.popped
     Loaded { requested, answer } = loads.at(place)
     :awaited(_, earlier) = answer else never
-    loads.set(place, Loaded { requested, answer: :forwarded(value, max(requested, now) + delay) })
+    due = max(requested, now) + delay
+    loads.set(place, Loaded { requested, answer: Answer.of_store(value, due, added) })
     number = earlier
   }
 }

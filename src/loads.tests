@@ -4,15 +4,19 @@ import ./cache { Timing }
 data Bench {
   loads: Loads = Loads.new(8, 3, 3),
   memory: Memory = Memory.new([10, 11], 3, 3),
+  writes: Ring<Due> = Ring.new(3, 0),
   cache: Cache = Cache.new(Timing { hit: 10, miss: 10, lines: 1, line_words: 1 }),
 }
 
 fn Bench.load(edit self, address: Size, now: Cycle) -> Bool {
-  @loads.load(@memory, edit @cache, address, now)
+  @loads.load(@memory, @writes, edit @cache, address, now)
 }
 
 fn Bench.put(edit self, value: Int, now: Cycle) {
-  if @memory.queue_result(value) is some((_, written)) { @loads.deliver(written, now) }
+  if @memory.queue_result(value) is some((_, written)) {
+    @writes.push(now + 10)
+    @loads.deliver(@memory, @writes, written, now)
+  }
 }
 
 fn Bench.answers(self) -> List<Answer> {
@@ -63,8 +67,18 @@ test "a load keeps its value after its store's slots have been used again" {
   for value in 1..10 {
     bench.put(value, value)
     bench.memory.finish_store()
+    _ = bench.writes.pop()
     bench.memory.queue_address(0)
   }
 
   expect bench.answers() == [:forwarded(1, 4)]
+}
+
+test "a total arrives when forwarding or adding is done, whichever is later" {
+  var bench = Bench {}
+  bench.memory.queue_address(0, adds: true)
+  expect bench.load(0, 0)
+  bench.put(5, 0)
+  for now in [6, 7, 8] { expect bench.load(0, now) }
+  expect bench.answers() == [:added(15, 10), :added(15, 10), :forwarded(15, 10), :forwarded(15, 11)]
 }

@@ -46,8 +46,10 @@ pub type Queues {
   pub readonly replies: Ring<Int>,
   pub readonly lead: Lead = Lead {},
 
-  // When each store that has been paired is due, oldest first.
+  // When each store that has been paired finishes, oldest first, and the latest of those times so
+  // far.
   pub readonly writes: Ring<Due>,
+  last_finish: Due = 0,
 }
   claim @writes.size == @memory.paired() and @writes.depth() == @memory.addresses.depth()
   claim @writes.popped == @memory.addresses.popped
@@ -114,7 +116,11 @@ pub inline fn Queues.load(edit self, address: Int, now: Cycle) -> Activity {
 
   if not (0 <= address < @memory.size()) { return :bad_address }
   if @operands.ring.is_full() { return :operand_full }
-  if @operands.load(@memory, edit @cache, address, now) { :working } else { :unfinished_store }
+  if @operands.load(@memory, @writes, edit @cache, address, now) {
+    :working
+  } else {
+    :unfinished_store
+  }
 }
 
 pub inline fn Queues.send(edit self, value: Int, now: Cycle) -> Activity {
@@ -137,7 +143,9 @@ pub inline fn Queues.take_operand(edit self, edit register: Int, now: Cycle) -> 
 
   if @operands.ring.is_empty() { return :operand_empty }
   match @operands.ring.at(0).answer {
-    :direct(value, due) => if due > now { return :operand_in_flight } else { register = value }
+    :direct(value, due) | :added(value, due) => {
+      if due > now { return :operand_in_flight } else { register = value }
+    }
     :forwarded(value, due) => if due > now { return :operand_forwarding } else { register = value }
     :awaited(_, _) => return :operand_no_result
   }
@@ -157,7 +165,11 @@ pub inline fn Queues.load_index(edit self, address: Int, now: Cycle) -> Activity
 
   if not (0 <= address < @memory.size()) { return :bad_address }
   if @indexes.ring.is_full() { return :index_full }
-  if @indexes.load(@memory, edit @cache, address, now) { :working } else { :unfinished_store }
+  if @indexes.load(@memory, @writes, edit @cache, address, now) {
+    :working
+  } else {
+    :unfinished_store
+  }
 }
 
 pub inline fn Queues.take_index(edit self, edit register: Int, now: Cycle) -> Activity {
@@ -169,7 +181,9 @@ pub inline fn Queues.take_index(edit self, edit register: Int, now: Cycle) -> Ac
 
   if @indexes.ring.is_empty() { return :index_empty }
   match @indexes.ring.at(0).answer {
-    :direct(value, due) => if due > now { return :index_in_flight } else { register = value }
+    :direct(value, due) | :added(value, due) => {
+      if due > now { return :index_in_flight } else { register = value }
+    }
     :forwarded(value, due) => if due > now { return :index_forwarding } else { register = value }
     :awaited(_, _) => return :index_no_result
   }
@@ -214,7 +228,7 @@ pub inline fn Queues.store(edit self, address: Int, now: Cycle, adds: Bool = fal
   if @memory.paired() > @writes.size {
     @operands.note_unawaited(proof_only(@memory.written[@memory.written.size - 1]))
     @indexes.note_unawaited(proof_only(@memory.written[@memory.written.size - 1]))
-    @writes.push(@cache.request(address, now))
+    start_write(edit @writes, edit @last_finish, @cache.request(address, now))
   }
 
   :working
@@ -228,12 +242,20 @@ pub inline fn Queues.put(edit self, value: Int, now: Cycle) -> Activity {
 
   if @memory.results.is_full() { return :result_full }
   if @memory.queue_result(value) is some((address, written)) {
-    @operands.deliver(written, now)
-    @indexes.deliver(written, now)
-    @writes.push(@cache.request(address, now))
+    start_write(edit @writes, edit @last_finish, @cache.request(address, now))
+    @operands.deliver(@memory, @writes, written, now)
+    @indexes.deliver(@memory, @writes, written, now)
   }
 
   :working
+}
+
+// Stores finish in order, so one that's due still waits for those before it.
+inline fn start_write(edit writes: Ring<Due>, edit last_finish: Due, due: Due) {
+  require writes.size < writes.depth()
+
+  last_finish = max(last_finish, due)
+  writes.push(last_finish)
 }
 
 // No store has finished since `before`, and one that has been paired since then takes at least
@@ -251,7 +273,6 @@ pub spec fn Queues.finished_none_early(self, now: Cycle) -> Bool {
   every n in 0..@writes.popped { @writes.history[n] <= now }
 }
 
-// Stores finish in order, so one that's due still waits for those before it.
 pub inline fn Queues.finish_stores(edit self, now: Cycle) {
   claim @traffic() == (old self).traffic()
   claim @writes.history == old @writes.history

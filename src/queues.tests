@@ -50,10 +50,15 @@ test "a load behind a store that adds is forwarded the total, before or after it
   expect queues.put(100, 4) == :working and queues.put(1000, 5) == :working
   expect queues.load(1, 6) == :working
 
-  expect queues.take_operand(edit register, 6) == :operand_forwarding
-  expect queues.take_operand(edit register, 7) == :working and register == 111
-  expect queues.take_index(edit register, 8) == :working and register == 1111
-  expect queues.take_operand(edit register, 9) == :working and register == 1111
+  // Both stores finish when their line comes.
+  for now in 6..14 {
+    expect queues.take_operand(edit register, now) == :operand_in_flight
+    expect queues.take_index(edit register, now) == :index_in_flight
+  }
+
+  expect queues.take_operand(edit register, 14) == :working and register == 111
+  expect queues.take_index(edit register, 14) == :working and register == 1111
+  expect queues.take_operand(edit register, 15) == :working and register == 1111
   expect (queues.cache.hits, queues.cache.misses) == (1, 1)
 }
 
