@@ -183,6 +183,7 @@ Timing:
 
 - Without forwarding, a load never runs while a store to its address is unfinished. With it, a load
   only waits for room in its queue, and its value is on its way once that store's result is queued.
+- No load's value arrives before the `store_add` whose total it gets has finished.
 - A store takes at least `--hit` cycles, from when both its address and its result are queued.
 - Timing never changes what a finished run computes. Two finished runs of the same programs and
   memory have the same words and registers, whatever their latencies, caches, forwarding and depths.

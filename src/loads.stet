@@ -177,6 +177,18 @@ pub spec fn Loads.follows(self, memory: Memory) -> Bool {
     and @written.size + @chains.size <= memory.stores.size
 }
 
+// No total is due before its `store_add` is, if that's unfinished.
+pub spec fn Loads.waits_for_adding(self, memory: Memory, writes: Ring<Due>) -> Bool {
+  every n in 0..@sources.size {
+    if @sources[n] is :nth_store(store)
+        and memory.is_addition(store)
+        and store >= writes.popped
+        and @ring.history[n].answer.arrives() is some(arrives) {
+      store < writes.history.size and writes.history[store] <= arrives
+    }
+  }
+}
+
 // Each value that has arrived by now, if it's a `store_add`'s total, is from one that has finished.
 pub spec fn Loads.has_no_early_total(self, memory: Memory, now: Cycle) -> Bool {
   every n in 0..@sources.size {

@@ -56,9 +56,17 @@ pub type Queues {
   claim @operands.follows(@memory)
     and @indexes.follows(@memory)
     and @operands.delay == @indexes.delay
+  claim @finishes_in_order()
+  claim @operands.waits_for_adding(@memory, @writes) and @indexes.waits_for_adding(@memory, @writes)
   claim every method {
     @depths() == (old self).depths() and @forward() == (old self).forward()
   }
+
+spec fn Queues.finishes_in_order(self) -> Bool {
+  every n, finish in @writes.history {
+    finish <= @last_finish and every before in 0..n { @writes.history[before] <= finish }
+  }
+}
 
 pub spec fn Queues.depths(self) -> Depths {
   Depths {
