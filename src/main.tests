@@ -249,6 +249,33 @@ test "run refuses bad files and options" with scenarios {
   })
 }
 
+test "run refuses an empty program" with scenarios {
+  programs = each("empty c", "f empty", "empty empty")
+  with_tool(() => {
+    expect run_sources("load 0", "halt").exit_code == 0
+    write_file("empty", "")
+    expect run_command("run {programs} --memory m --out o")
+      == refused("empty: the program is empty")
+    expect read_file("o") is none
+  })
+}
+
+test "assemble refuses a source with no instructions" with scenarios {
+  with_tool(() => {
+    write_file("a.s", "# to be written\nstart:\n")
+    expect run_command("assemble compute a.s --out a.bin") == refused("a.s: the program is empty")
+    expect read_file("a.bin") is none
+  })
+}
+
+test "a stream may just halt, and memory may be empty" with scenarios {
+  with_tool(() => {
+    expect outcome(run_sources("halt", "halt", "--out o", memory: ""))
+      == (0, ["Finished after 0 cycles."])
+    expect read_file("o") == ""
+  })
+}
+
 test "a comment ends at a lone CR" with scenarios {
   with_tool(() => {
     write_file("a.s", "# Adds one.\rput r2+1\r")
