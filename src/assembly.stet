@@ -19,6 +19,8 @@ data Statement { line: Int, text: Str }
 
 // Returns a stream's byte program.
 pub fn assemble(source: Str, stream: Stream) -> List<u8> fails Mistake {
+  claim if succeeds { result.size > 0 }
+
   var statements = List<Statement>(), labels = Map<Text, Size>()
   for Line { number: line, content } in Lines.new(source) {
     var text = content.trim()

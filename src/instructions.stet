@@ -94,8 +94,11 @@ pub fn Instruction.problem(self, stream: Stream, count: Size) -> Problem? {
 
 // Instructions that have been checked for one stream, and a final halt.
 pub type Program { pub readonly stream: Stream, pub readonly code: List<Instruction> }
+  // No program is empty, however it was made.
+  claim @code.size > 1
+
   // A stream can't run off the end of its program, or jump out of it.
-  claim @code.size > 0 and @code[@code.size - 1].op is :halt
+  claim @code[@code.size - 1].op is :halt
   claim every instruction in @code { instruction.problem(@stream, @code.size - 1) is none }
 
 pub fn decode(bytes: [u8], stream: Stream) -> Program fails Invalid {
