@@ -49,8 +49,14 @@ The lead is measured each time compute takes an operand: how many were queued, a
 fetch asked for that one. A queue's `left` is what was still in it at the end.
 
 A memory file is signed 64-bit decimal words, with spaces or line breaks between them, and `#` for
-comments. Memory is exactly those words, addressed from 0. `--out` saves them one to a line, and
-only if the run finishes.
+comments. Memory is exactly those words, addressed from 0, and may be empty.
+
+No input marks its own end, so one that was cut short can't always be told from a whole one. An empty
+program is refused, and so is one that ends inside an instruction. But a program that's cut between
+two instructions may still run, assembly that's cut may still assemble, and a memory file of `12345`
+that's cut to `123` is read as 123. If you pipe an input in, check that what made it succeeded.
+
+`--out` saves the words one to a line, and only if the run finishes.
 
 | Exit code | Meaning |
 |-|-|
@@ -107,7 +113,8 @@ It leaves the same memory in 822,546 cycles, or 674,042 with `--depth 128`.
 Each stream has sixteen 64-bit registers, which start at 0. `r0` can't be written. An instruction is
 eight bytes: the opcode, the registers D, A and B, and a signed little-endian 32-bit N. Unused fields
 are 0. X is B + N, written `r1`, `5` or `r1+5`. A TARGET is a label or an instruction's number, from
-0, and goes in N. Running past the last instruction halts.
+0, and goes in N. Running past the last instruction halts. `assemble` and `run` both refuse an empty
+program, so a stream with nothing to do is written `halt`.
 
 | Opcode | Assembly | Stream | Effect |
 |-|-|-|-|
@@ -208,6 +215,9 @@ How a run ends:
 - `run` exits with 0, or saves memory, only if the run finished. With `--out`, it exits with 0 only
   after handing that run's words to the code that saves them. That the file then holds those words,
   and that a failed save is reported, is only tested.
+
+`assemble` never makes an empty program, and the machine is never given one. The message and exit code
+that refuse it are only tested.
 
 The program's own code can't index out of range or overflow, except in a count of more than 2^56
 events. That doesn't rule out every crash. Five small assumptions, three in the report and two in

@@ -3,7 +3,7 @@
 //   next: load r1+2    # operands come in the order of the instruction's fields
 //         bne r1, r0, next
 
-import ./instructions { Instruction, Op, Register, Stream }
+import ./instructions { Empty, Instruction, Op, Register, Stream }
 import ./lines { Line, Lines }
 
 pub data Mistake { line: Int, message: Text }
@@ -18,7 +18,7 @@ data Unreadable { message: Text }
 data Statement { line: Int, text: Str }
 
 // Returns a stream's byte program.
-pub fn assemble(source: Str, stream: Stream) -> List<u8> fails Mistake {
+pub fn assemble(source: Str, stream: Stream) -> List<u8> fails Mistake | Empty {
   claim if succeeds { result.size > 0 }
 
   var statements = List<Statement>(), labels = Map<Text, Size>()
@@ -36,6 +36,8 @@ pub fn assemble(source: Str, stream: Stream) -> List<u8> fails Mistake {
 
     if not text.is_empty() { statements.push(Statement { line, text }) }
   }
+
+  if statements.is_empty() { fail Empty {} }
 
   var code = List<Instruction>()
   for statement in statements {

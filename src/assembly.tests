@@ -85,7 +85,11 @@ test "every instruction is assembled, however its line ends" (written: List<Writ
     source.add(line.end.text)
   }
 
-  expect assemble(source, :compute) == instructions.encode(code)
+  if code.is_empty() {
+    expect assemble(source, :compute) fails Empty {}
+  } else {
+    expect assemble(source, :compute) == instructions.encode(code)
+  }
 }
 
 test "a mistake's line is the one that an editor shows" {
@@ -97,5 +101,5 @@ test "a mistake's line is the one that an editor shows" {
 test "a line of one character is blank or refused" {
   byte = u8(each(0..128))
   is_blank = byte.is_space() or byte == '#'
-  expect (mistake("{Char(byte)}") == "accepted") == is_blank
+  expect (mistake("halt\n{Char(byte)}") == "accepted") == is_blank
 }

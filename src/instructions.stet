@@ -80,6 +80,13 @@ Invalid is Shown {
   }
 }
 
+// A program with no instructions. A stream that has nothing to do is written `halt`.
+pub data Empty {}
+
+Empty is Shown {
+  fn text(self) -> Text { "the program is empty" }
+}
+
 // Returns what's wrong with having this in a stream's program of `count` instructions. A target may
 // be just past the last of them, where every program halts.
 pub fn Instruction.problem(self, stream: Stream, count: Size) -> Problem? {
@@ -101,7 +108,8 @@ pub type Program { pub readonly stream: Stream, pub readonly code: List<Instruct
   claim @code[@code.size - 1].op is :halt
   claim every instruction in @code { instruction.problem(@stream, @code.size - 1) is none }
 
-pub fn decode(bytes: [u8], stream: Stream) -> Program fails Invalid {
+pub fn decode(bytes: [u8], stream: Stream) -> Program fails Invalid | Empty {
+  if bytes.is_empty() { fail Empty {} }
   count = bytes.size / instruction_bytes
   if bytes.size % instruction_bytes != 0 { fail Invalid { at: count, problem: :incomplete } }
 

@@ -6,12 +6,10 @@ test "the format, worked by hand" {
   expect encode([sub, branch]) == bytes
 }
 
-test "an empty program just halts" {
-  expect decode([], :fetch).code == [Instruction { op: :halt }]
-}
+test "an empty program is refused" { expect decode([], each(Stream.all)) fails Empty {} }
 
 fn refusal(second: [u8], stream: Stream) -> Problem? {
-  _ = decode(concat([[u8(0); 8], second]), stream) catch e {
+  _ = decode(concat([[u8(0); 8], second]), stream) catch Invalid(e) {
     expect e.at == 1
     return e.problem
   }

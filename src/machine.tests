@@ -67,15 +67,15 @@ test "a deadlock says what each stream is waiting for" {
   expect stuck_on("store 0; load 0", "take r1; put r1") == (:unfinished_store, :operand_empty)
   expect stuck_on("a: load 0; jump a", "a: put 1; jump a") == (:operand_full, :result_full)
   expect stuck_on("a: store 0; jump a", "a: reply 1; jump a") == (:address_full, :reply_full)
-  expect stuck_on("a: load_index 0; jump a", "") == (:index_full, :halted)
-  expect stuck_on("take_index r1", "") == (:index_empty, :halted)
-  expect stuck_on("", "take r1") == (:halted, :operand_empty)
+  expect stuck_on("a: load_index 0; jump a", "halt") == (:index_full, :halted)
+  expect stuck_on("take_index r1", "halt") == (:index_empty, :halted)
+  expect stuck_on("halt", "take r1") == (:halted, :operand_empty)
 }
 
 test "a load whose result can never come doesn't prevent a deadlock" {
   expect stuck_on("store 0; load 0", "take r1; put r1", 1) == (:halted, :operand_no_result)
-  expect stuck_on("store 0; load_index 0; take_index r1", "", 1) == (:index_no_result, :halted)
-  expect stuck_on("store 0; a: load 0; jump a", "", 1) == (:operand_full, :halted)
+  expect stuck_on("store 0; load_index 0; take_index r1", "halt", 1) == (:index_no_result, :halted)
+  expect stuck_on("store 0; a: load 0; jump a", "halt", 1) == (:operand_full, :halted)
 }
 
 test "a value that's being forwarded is outstanding, even behind a load that has no result" {
@@ -194,10 +194,9 @@ fn one_at_a_time(jobs: [Job]) -> (List<Int>, Int) {
 
 test "any hardware computes what one processor would" (jobs: List<Job>, hardware: Hardware) {
   (fetch, compute) = sources(jobs)
-  var machine = Machine.new(
-    program(fetch, :fetch),
-    program(compute, :compute),
-    image,
+  var machine = machine_on(
+    with_strays(fetch, :fetch, []),
+    with_strays(compute, :compute, []),
     hardware.queue_depths(),
     hardware.timing(),
   )
@@ -210,8 +209,10 @@ test "any hardware computes what one processor would" (jobs: List<Job>, hardware
 data Stray { place: u8, op: Op, d: Small, a: Small, b: Small, n: i8 }
 
 fn with_strays(source: Str, stream: Stream, strays: [Stray]) -> List<Instruction> {
-  var code = copy program(source, stream).code
-  _ = code.pop()
+  // The source may have no instructions, so it's assembled with a halt, and then both halts are
+  // cut.
+  var code = copy program("{source}; halt", stream).code
+  code.truncate(code.size - 2)
   for stray in strays.filter(each_one => (each_one.op.owner else stream) == stream) {
     shape = stray.op.shape
     n = if shape.has_target { Int(stray.n).floor_mod(code.size + 2) } else { Int(stray.n) % 6 }
@@ -224,6 +225,7 @@ fn with_strays(source: Str, stream: Stream, strays: [Stray]) -> List<Instruction
     })
   }
 
+  if code.is_empty() { code.push(Instruction { op: :halt }) }
   code
 }
 

@@ -3,6 +3,8 @@ import server/scenarios {
   CommandResult, check_all_or_nothing, read_file, read_file_bytes, run_command, write_file,
 }
 
+const halt = [u8(0); 8]
+
 fn with_tool(scene: fn()) { scenarios.run(main, autostart: false, scene) }
 
 fn refused(message: Str) -> CommandResult {
@@ -70,7 +72,7 @@ test "a deadlock names the queue that each stream is waiting on" with scenarios 
       )
 
     expect read_file("o") is none
-    expect outcome(run_sources("set r1, 1; store 2; load r1+1", ""))
+    expect outcome(run_sources("set r1, 1; store 2; load r1+1", "halt"))
       == (
         1,
         [
@@ -136,7 +138,7 @@ test "a fault blames only the stream that has it, and saves nothing" with scenar
     ),
     (
       "load_index 4",
-      "",
+      "halt",
       "used word 4, which is outside memory, at instruction 0 (load_index 4)",
       "has halted",
     ),
@@ -157,11 +159,11 @@ test "a fault blames only the stream that has it, and saves nothing" with scenar
 
 test "each queue's depth can be set alone" with scenarios {
   (queue, fetch, compute) = each(
-    ("operand", "a: send 0; jump a", ""),
-    ("index", "a: load_index 0; jump a", ""),
-    ("address", "a: store 0; jump a", ""),
-    ("result", "", "a: put 0; jump a"),
-    ("reply", "", "a: reply 0; jump a"),
+    ("operand", "a: send 0; jump a", "halt"),
+    ("index", "a: load_index 0; jump a", "halt"),
+    ("address", "a: store 0; jump a", "halt"),
+    ("result", "halt", "a: put 0; jump a"),
+    ("reply", "halt", "a: reply 0; jump a"),
   )
 
   with_tool(() => {
@@ -183,7 +185,7 @@ test "the cache's shape can be set" with scenarios {
   )
 
   with_tool(() => {
-    expect outcome(run_sources(fetch, "", "--hit 2 --miss 30 {options}"))
+    expect outcome(run_sources(fetch, "halt", "--hit 2 --miss 30 {options}"))
       == (0, ["Finished after {cycles} cycles."])
   })
 }
@@ -200,9 +202,9 @@ test "the other ways that a run can stop" with scenarios {
         ],
       )
 
-    expect outcome(run_sources("store 0; store 1", ""))
+    expect outcome(run_sources("store 0; store 1", "halt"))
       == (1, ["Unpaired store after 2 cycles: both streams halted with no result for 2 addresses."])
-    expect outcome(run_sources("", "put 1"))
+    expect outcome(run_sources("halt", "put 1"))
       == (1, ["Unpaired store after 1 cycle: both streams halted with no address for 1 result."])
     expect outcome(run_sources("jump 0", "take r1", "--max-cycles 5000"))
       == (
@@ -218,7 +220,7 @@ test "the other ways that a run can stop" with scenarios {
 
 test "a deadlock that begins just as the limit is reached names its queues" with scenarios {
   with_tool(() => {
-    expect outcome(run_sources("load 0; take_reply r1", "", "--max-cycles 200"))
+    expect outcome(run_sources("load 0; take_reply r1", "halt", "--max-cycles 200"))
       == (
         1,
         [
@@ -282,9 +284,9 @@ test "a comment ends at a lone CR" with scenarios {
     expect run_command("assemble compute a.s --out a.bin") == CommandResult {}
     expect read_file_bytes("a.bin") == [0x31, 0, 0, 2, 1, 0, 0, 0]
 
-    write_file("empty", "")
+    write_file("halt", halt)
     write_file("m", "1 2 # first\r3 4\n5 6\n")
-    expect run_command("run empty empty --memory m --out o").exit_code == 0
+    expect run_command("run halt halt --memory m --out o").exit_code == 0
     expect read_file("o") == "1\n2\n3\n4\n5\n6\n"
   })
 }
@@ -298,15 +300,15 @@ test "a byte program isn't taken for text" with scenarios {
     expect run_command("assemble fetch a.bin --out a.s") == not_text
     expect read_file("a.s") == "load_index 0\n"
 
-    write_file("empty", "")
-    expect run_command("run empty empty --memory a.bin") == not_text
+    write_file("halt", halt)
+    expect run_command("run halt halt --memory a.bin") == not_text
   })
 }
 
 test "a file that isn't UTF-8 is refused with its line" with scenarios {
-  command = each("run empty empty --memory latin1", "assemble fetch latin1 --out o")
+  command = each("run halt halt --memory latin1", "assemble fetch latin1 --out o")
   with_tool(() => {
-    write_file("empty", "")
+    write_file("halt", halt)
     write_file("latin1", concat(["# Lengths are\n# in ", [u8(0xc5)], "\n\n"]))
     expect run_command(command) == refused("latin1: line 2: it isn't UTF-8 text")
   })
@@ -317,11 +319,11 @@ test "a byte that text can't have is found, even in a comment" (
   after: List<u8>,
 ) with scenarios {
   set_time_limit(120s)
-  command = each("run empty empty --memory m --out o", "assemble fetch m --out o")
+  command = each("run halt halt --memory m --out o", "assemble fetch m --out o")
   bad_byte = u8(each(0x00, 0xff))
   before = comments.map(comment => "#{comment.bytes.percent_encode()}\n").join("")
   with_tool(() => {
-    write_file("empty", "")
+    write_file("halt", halt)
     write_file("m", concat([before, "#", [bad_byte], after]))
     expect run_command(command) == refused("m: line {comments.size + 1}: it isn't UTF-8 text")
     expect read_file("o") is none
@@ -390,7 +392,7 @@ test "each queue's figures are in its own row" with scenarios {
 
 test "the report of a run that takes no time" with scenarios {
   with_tool(() => {
-    stdout = run_sources("", "").stdout
+    stdout = run_sources("halt", "halt").stdout
     expect stdout.starts_with("Finished after 0 cycles.\n\nCompute took no operands.\n")
   })
 }
@@ -678,7 +680,7 @@ test "a deadlock or a fault gives the word, only if its store has no result" wit
   operand = "compute is waiting on the operand queue at instruction"
   takes_index = "store 3; load_index 3; send 0; take_index r1"
   (fetch, compute, ending, line) = each(
-    (takes_index, "", "Deadlock", "{index}: {no_result}"),
+    (takes_index, "halt", "Deadlock", "{index}: {no_result}"),
     (takes_index, "take r1; div r1, r1, 0", "Fault", "{index}: {no_result}"),
     (takes_index, "put 1; take r1; div r1, r1, 0", "Fault", "{index}: {forwarding}"),
     ("store 3; load 3; load 4", "take r1", "Fault", "{operand} 0 (take r1): {no_result}"),
@@ -726,12 +728,12 @@ test "the operand queue's rows tie in the same order" with scenarios {
 test "with --forward, the last line counts the loads, however the run ends" with scenarios {
   zeros = "0 loads, 0"
   (fetch, compute, counts) = each(
-    ("", "", zeros),
-    ("load 9", "", zeros),
-    ("take_reply r1", "", zeros),
-    ("store 0", "", zeros),
-    ("jump 0", "", zeros),
-    ("store 0; a: load 0; load_index 0; jump a", "", "2,000 loads, 2,000"),
+    ("halt", "halt", zeros),
+    ("load 9", "halt", zeros),
+    ("take_reply r1", "halt", zeros),
+    ("store 0", "halt", zeros),
+    ("jump 0", "halt", zeros),
+    ("store 0; a: load 0; load_index 0; jump a", "halt", "2,000 loads, 2,000"),
   )
 
   with_tool(() => {
