@@ -25,5 +25,11 @@ printf '\061\0\0\2\1\0\0\0' | cmp - compute.bin
 expect_exit 2 "$PROGRAM" assemble fetch missing --out fetch.bin
 expect_text err 'no such file or folder'
 
+echo 'store 0' > fetch.s
+echo 4 > memory
+expect_exit 0 "$PROGRAM" assemble fetch fetch.s --out fetch.bin
+expect_exit 0 "$PROGRAM" run fetch.bin compute.bin --memory memory --out out
+expect_text out Finished
+
 expect_exit 0 "$PROGRAM" --help
 expect_text out usage
