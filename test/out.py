@@ -1,0 +1,65 @@
+#!/usr/bin/env python3
+"""Tries --out on real files, links and streams, which the simulated machine doesn't have."""
+import itertools
+import os
+import pathlib
+import socket
+import subprocess
+import tempfile
+
+program = os.environ["PROGRAM"]
+
+for name, stream, source in [
+    ("fetch", "fetch", "store 0"),
+    ("finishes", "compute", "put 7"),
+    ("deadlocks", "compute", "take r1"),
+]:
+    pathlib.Path("source").write_text(source)
+    subprocess.run([program, "assemble", stream, "source", "--out", name], check=True)
+pathlib.Path("memory").write_text("4 5")
+WORDS = "7\n5\n"
+
+
+def run(compute, *options, stdout=subprocess.PIPE):
+    return subprocess.run(
+        [program, "run", "fetch", compute, "--memory", "memory", *options],
+        stdout=stdout, stderr=subprocess.PIPE, text=True, timeout=30,
+    )
+
+
+# Under any name, standard output's file keeps what it had, and gets the report and then any words.
+result = pathlib.Path("result")
+result.touch()
+os.mkdir("folder")
+os.link("result", "hard")
+os.symlink("result", "soft")
+os.symlink("..", "folder/up")
+names = [
+    "result", "./result", "folder/../result", "folder/up/result", result.resolve(), "hard", "soft",
+    "/dev/stdout", "/dev/fd/1",
+]
+endings = [("finishes", 0, WORDS), ("deadlocks", 1, "")]
+modes = [("w", ""), ("a", "earlier\n")]
+for name, (compute, code, words), (mode, kept) in itertools.product(names, endings, modes):
+    result.write_text("earlier\n")
+    with result.open(mode) as stdout:
+        ran = run(compute, "--out", name, stdout=stdout)
+    assert (ran.returncode, ran.stderr) == (code, ""), ran
+    assert result.read_text() == kept + run(compute).stdout + words, (ran, mode)
+    assert result.samefile("hard"), ran
+
+# An input is refused, even if standard output goes to it.
+for name in ["fetch", "finishes", "memory"]:
+    held = pathlib.Path(name).read_bytes()
+    with open(name, "a") as stdout:
+        for out in [name, "/dev/stdout"]:
+            ran = run("finishes", "--out", out, stdout=stdout)
+            assert ran.returncode == 2 and "which is an input" in ran.stderr, ran
+    assert pathlib.Path(name).read_bytes() == held
+
+# Any other file gets just the words, whatever standard output is.
+near, far = socket.socketpair()
+for stdout in [open("report", "w"), tempfile.TemporaryFile(dir="."), near, subprocess.DEVNULL]:
+    result.write_text("earlier\n")
+    ran = run("finishes", "--out", "result", stdout=stdout)
+    assert (ran.returncode, ran.stderr, result.read_text()) == (0, "", WORDS), (ran, stdout)
