@@ -59,5 +59,4 @@ None.
 - In a memory file or in assembly, a line ends with LF, CR LF or a lone CR, and a comment ends with
   it. A byte-order mark at the start of the file is skipped.
 - Those files have to be UTF-8 with no zero byte, even in their comments.
-- `--out` may not name one of the command's inputs.
-- With `--out /dev/stdout`, the report and then the memory both go to standard output.
+- `--out` may not name one of the command's inputs, even if standard output goes there.

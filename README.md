@@ -56,7 +56,9 @@ program is refused, and so is one that ends inside an instruction. But a program
 two instructions may still run, assembly that's cut may still assemble, and a memory file of `12345`
 that's cut to `123` is read as 123. If you pipe an input in, check that what made it succeeded.
 
-`--out` saves the words one to a line, and only if the run finishes.
+`--out` saves the words one to a line, and only if the run finishes. If it's `/dev/stdout`, or any
+other name for the file that standard output goes to, the words are printed after the report. So
+`--out log.txt >> log.txt` adds both to the log.
 
 | Exit code | Meaning |
 |-|-|

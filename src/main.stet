@@ -56,8 +56,18 @@ fn read_text(file: cli.File) -> Text fails Failure {
   lines.into_text(bytes) catch e { fail :bad_input("{file.text()}: {e}") }
 }
 
-fn save(out: cli.File, bytes: [u8]) fails Failure {
-  io.save_or_print(out.path(), add => add(bytes)) catch e { fail :lost_output("{e.unquoted()}") }
+// Prints the bytes if `out` is none.
+fn save(out: Path?, bytes: [u8]) fails Failure {
+  io.save_or_print(out, add => add(bytes)) catch e { fail :lost_output("{e.unquoted()}") }
+}
+
+// A save replaces its file, so if the report went there, the words are printed after it instead.
+fn save_memory(out: cli.File, words: [u8]) fails Failure {
+  has_report = io.is_same_file(out.path(), "/dev/stdout") catch e {
+    fail :lost_output("{e.unquoted()}")
+  }
+
+  save(if has_report { none } else { out.path() }, words)
 }
 
 fn refuse_to_replace(input: cli.File, out: cli.File) fails Failure {
@@ -71,7 +81,7 @@ fn assemble(stream: Stream, source: cli.File, out: cli.File) -> u8 fails Failure
   refuse_to_replace(source, out)
   text = read_text(source)
   bytes = assembly.assemble(text, stream) catch e { fail :bad_input("{source.text()}: {e}") }
-  save(out, bytes)
+  save(out.path(), bytes)
   0
 }
 
@@ -110,15 +120,15 @@ fn run(fetch: cli.File, compute: cli.File, options: Run) -> u8 fails Failure {
   }
 
   // What's saved is the memory of a run that finished.
-  claim never uses files except [files.read, save]
-  claim before save(_, bytes) {
+  claim never uses files except [files.read, save_memory]
+  claim before save_memory(_, bytes) {
     any Machine.run(stopped, _) returned :finished {
       stopped.has_finished() and bytes == image.text_of(stopped.queues.memory.values())
     }
   }
 
   // If it exits with 0, memory was saved where --out says.
-  claim if succeeds and result == 0 and options.out is some(out) { save(out) returned _ }
+  claim if succeeds and result == 0 and options.out is some(out) { save_memory(out) returned _ }
 
   if options.out is some(out) {
     refuse_to_replace(fetch, out)
@@ -139,7 +149,10 @@ fn run(fetch: cli.File, compute: cli.File, options: Run) -> u8 fails Failure {
   io.with_stdout(add => add(text)) catch e { fail :lost_output("{e.unquoted()}") }
   if ending is not :finished { return 1 }
 
-  if options.out is some(out) { save(out, image.text_of(emulated.queues.memory.values())) }
+  if options.out is some(out) {
+    save_memory(out, image.text_of(emulated.queues.memory.values()))
+  }
+
   0
 }
 

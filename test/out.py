@@ -47,6 +47,7 @@ for name, (compute, code, words), (mode, kept) in itertools.product(names, endin
     assert (ran.returncode, ran.stderr) == (code, ""), ran
     assert result.read_text() == kept + run(compute).stdout + words, (ran, mode)
     assert result.samefile("hard"), ran
+os.unlink("hard")
 
 # An input is refused, even if standard output goes to it.
 for name in ["fetch", "finishes", "memory"]:
