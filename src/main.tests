@@ -251,6 +251,13 @@ test "run refuses bad files and options" with scenarios {
   })
 }
 
+test "an --out whose folder is missing is refused before the run" with scenarios {
+  with_tool(() => {
+    expect run_sources("load 0", "halt", "--out missing/after.txt", memory: "4")
+      == CommandResult { exit_code: 3, stderr: "sfc: missing/after.txt: no such file or folder\n" }
+  })
+}
+
 test "run refuses an empty program" with scenarios {
   programs = each("empty c", "f empty", "empty empty")
   with_tool(() => {
