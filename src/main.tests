@@ -258,6 +258,16 @@ test "an --out whose folder is missing is refused before the run" with scenarios
   })
 }
 
+test "a bad option or input comes before a bad --out" with scenarios {
+  inputs = each("f c --depth 0", "gone c", "f gone", "c c", "f empty", "f c -m gone", "f c -m f")
+  with_tool(() => {
+    expect run_sources("store 0", "put 1").exit_code == 0
+    write_file("empty", "")
+    result = run_command("run {inputs} --out missing/o")
+    expect result.exit_code == 2 and result == run_command("run {inputs}")
+  })
+}
+
 test "run refuses an empty program" with scenarios {
   programs = each("empty c", "f empty", "empty empty")
   with_tool(() => {

@@ -13,6 +13,7 @@ for name, stream, source in [
     ("fetch", "fetch", "store 0"),
     ("finishes", "compute", "put 7"),
     ("deadlocks", "compute", "take r1"),
+    ("loops", "compute", "jump 0"),
 ]:
     pathlib.Path("source").write_text(source)
     subprocess.run([program, "assemble", stream, "source", "--out", name], check=True)
@@ -64,3 +65,40 @@ for stdout in [open("report", "w"), tempfile.TemporaryFile(dir="."), near, subpr
     result.write_text("earlier\n")
     ran = run("finishes", "--out", "result", stdout=stdout)
     assert (ran.returncode, ran.stderr, result.read_text()) == (0, "", WORDS), (ran, stdout)
+
+
+def tree():
+    paths = [pathlib.Path(top, name) for top, *names in os.walk(".") for name in sum(names, [])]
+    return {path: path.is_file() and path.read_bytes() for path in paths}
+
+
+# The system says which paths can't be a file. Those are refused before a run that would never end,
+# and the rest are only written by a run that finishes.
+links = {
+    "to_folder": "folder", "to_new": "folder/made", "to_missing": "missing/made",
+    "to_link": "to_missing", "in_file": "result/made", "to_slash": "missing/",
+}
+for name, target in links.items():
+    os.symlink(target, name)
+starts = [".", "folder", "result", "soft", "missing", *links]
+ends = ["", "/", "/.", "/new", "/new/", "//new", "/./new", "/up", "/new/new", "/up/./to_new"]
+for top, start, end in itertools.product(["", f"{os.getcwd()}/"], starts, ends):
+    out, before = top + start + end, tree()
+    is_new = not os.path.exists(out)
+    try:
+        open(out, "a").close()
+    except (FileNotFoundError, NotADirectoryError, IsADirectoryError):
+        ran = run("loops", "--out", out)
+        assert (ran.returncode, ran.stdout) == (3, "") and tree() == before, ran
+        assert ran.stderr.startswith(f"sfc: {out}: "), ran
+        continue
+
+    if is_new:
+        os.unlink(os.path.realpath(out))
+    ran = run("deadlocks", "--out", out)
+    assert (ran.returncode, ran.stderr) == (1, "") and tree() == before, ran
+    ran = run("finishes", "--out", out)
+    assert ran.returncode == 0 and pathlib.Path(out).read_text() == WORDS, ran
+    if is_new:
+        os.unlink(os.path.realpath(out))
+    result.write_text("earlier\n")
