@@ -60,3 +60,6 @@ None.
   it. A byte-order mark at the start of the file is skipped.
 - Those files have to be UTF-8 with no zero byte, even in their comments.
 - `--out` may not name one of the command's inputs, even if standard output goes there.
+- `run` also refuses an `--out` before the first cycle, with 3, if it ends in a slash, is a link into a
+  missing folder, or may not be looked at. A loop of links, or a name that's too long, is a bad option.
+- `assemble` prints no report, so its `--out` replaces a file even if standard output goes there.

@@ -60,12 +60,16 @@ that's cut to `123` is read as 123. If you pipe an input in, check that what mad
 other name for the file that standard output goes to, the words are printed after the report. So
 `--out log.txt >> log.txt` adds both to the log.
 
+If `--out` is a folder, or its folder is missing or isn't a folder, `run` says so before the first
+cycle, prints no report and exits with 3. A bad option or input comes first, with 2. Other failures to
+save, such as a full disk or a read-only folder, may only be found at the end, after the report.
+
 | Exit code | Meaning |
 |-|-|
 | 0 | Both streams halted, and every store finished |
 | 1 | A deadlock, a fault, an unpaired store or `--max-cycles`. The report says which |
 | 2 | A bad option or input file |
-| 3 | Output couldn't be written |
+| 3 | `--out` can't be used, or output couldn't be written |
 | 141 | The report was piped to a program that had already quit. Memory isn't saved |
 
 ## Forwarding
@@ -217,6 +221,8 @@ How a run ends:
 - `run` exits with 0, or saves memory, only if the run finished. With `--out`, it exits with 0 only
   after handing that run's words to the code that saves them. That the file then holds those words,
   and that a failed save is reported, is only tested.
+- A run that's refused or doesn't finish writes no file, apart from what it prints. No cycle runs until
+  `--out` has passed its check. Which paths pass is only tested.
 
 `assemble` never makes an empty program, and the machine is never given one. The message and exit code
 that refuse it are only tested.
@@ -238,4 +244,5 @@ reading text, are checked as it runs, and it would stop if one were false.
   the word that follow a queue's name in a deadlock, and all that's printed for any other ending.
 - So do the assembler, reading and writing files, and passing the files and options to the
   machine. The examples are checked against a direct calculation on 125,000 atoms.
+- `--out` is tried on real folders and links, and as standard output's file under several names.
 - Millions of forwarded loads and additions go through the deepest queues, kept full, within a time limit.

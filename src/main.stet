@@ -3,8 +3,10 @@
 must only panic explicitly
 
 import cli
+import file_details
 import io
 import system
+import unix { FileInfo }
 import ./assembly
 import ./cache { Cycle, Latency, PowerOfTwo, Timing }
 import ./image
@@ -77,6 +79,35 @@ fn refuse_to_replace(input: cli.File, out: cli.File) fails Failure {
   }
 }
 
+// Why no file can be saved here, if it's a folder or has no folder to go in. This only looks.
+fn problem_with_place(out: cli.File) -> Text? {
+  path = out.path()
+  found = io.stat(path) catch e {
+    // The limits deny a look at a link to a folder that the link is in.
+    return if e.reason is :denied { "{e.reason}" } else { problem_with_folder(path) }
+  }
+
+  if found is some(stat) {
+    return if stat.kind is :folder { "it's a folder" } else { none }
+  }
+
+  // If a link leads to nothing yet, a save makes the file that it names.
+  new_file = (if io.exists(path) { file_details.resolve_link(path) } else { path }) catch _ {
+    return "it's a link that can't be followed"
+  }
+
+  problem_with_folder(new_file)
+}
+
+// The limits cover the file and not its folder, so `io.stat` can't be asked about that.
+fn problem_with_folder(file: Path) -> Text? {
+  if file.display().ends_with("/") { return "only a folder's name can end in a slash" }
+  match FileInfo.open_parent(file, :read) {
+    :failed(reason) if reason is :missing | :not_folder | :invalid => "{reason}"
+    else => none
+  }
+}
+
 fn assemble(stream: Stream, source: cli.File, out: cli.File) -> u8 fails Failure {
   refuse_to_replace(source, out)
   text = read_text(source)
@@ -127,13 +158,23 @@ fn run(fetch: cli.File, compute: cli.File, options: Run) -> u8 fails Failure {
     }
   }
 
+  // No cycle runs until --out has been checked.
+  claim before Machine.run {
+    if options.out is some(out) { problem_with_place(out) returned none }
+  }
+
   // If it exits with 0, memory was saved where --out says.
   claim if succeeds and result == 0 and options.out is some(out) { save_memory(out) returned _ }
 
+  var bad_out: Text? = none
   if options.out is some(out) {
-    refuse_to_replace(fetch, out)
-    refuse_to_replace(compute, out)
-    if options.memory is some(file) { refuse_to_replace(file, out) }
+    if problem_with_place(out) is some(problem) {
+      bad_out = "{out.text()}: {problem}"
+    } else {
+      refuse_to_replace(fetch, out)
+      refuse_to_replace(compute, out)
+      if options.memory is some(file) { refuse_to_replace(file, out) }
+    }
   }
 
   var emulated = Machine.new(
@@ -143,6 +184,9 @@ fn run(fetch: cli.File, compute: cli.File, options: Run) -> u8 fails Failure {
     options.depths(),
     options.timing(),
   )
+
+  // This waits until the inputs have been read, so that a bad one is reported first.
+  if bad_out is some(message) { fail :lost_output(message) }
 
   ending = emulated.run(options.max_cycles else cache.max_cycles)
   text = report.text_of(emulated, ending)

@@ -90,7 +90,7 @@ for top, start, end in itertools.product(["", f"{os.getcwd()}/"], starts, ends):
     except (FileNotFoundError, NotADirectoryError, IsADirectoryError):
         ran = run("loops", "--out", out)
         assert (ran.returncode, ran.stdout) == (3, "") and tree() == before, ran
-        assert ran.stderr.startswith(f"sfc: {out}: "), ran
+        assert ran.stderr.splitlines()[-1].startswith(f"sfc: {out}: "), ran
         continue
 
     if is_new:
@@ -102,3 +102,9 @@ for top, start, end in itertools.product(["", f"{os.getcwd()}/"], starts, ends):
     if is_new:
         os.unlink(os.path.realpath(out))
     result.write_text("earlier\n")
+
+# A loop of links is a bad option, and it isn't a folder either.
+os.symlink("loop", "loop")
+for out, code in [("loop", 2), ("loop/new", 3)]:
+    ran = run("loops", "--out", out)
+    assert (ran.returncode, ran.stdout) == (code, ""), ran
