@@ -295,6 +295,28 @@ test "a stream may just halt, and memory may be empty" with scenarios {
   })
 }
 
+test "run says to assemble a program that may be assembly" with scenarios {
+  (source, problem) =
+    each(("load 0\n", "the file ends in the middle of it"), ("load 10\n", "there's no such opcode"))
+
+  with_tool(() => {
+    write_file("fetch.s", source)
+    write_file("halt", halt)
+    write_file("m", "4\n")
+    expect run_command("run fetch.s halt --memory m") == refused(
+      "fetch.s: instruction 0, at byte 0: {problem}; if this is assembly, assemble it first"
+    )
+  })
+}
+
+test "a valid program with no zero byte runs" with scenarios {
+  with_tool(() => {
+    add = "add r1, r1, r1-1"
+    expect outcome(run_sources(add, add)) == (0, ["Finished after 1 cycle."])
+    expect read_file_bytes("f") == [0x02, 1, 1, 1, 0xff, 0xff, 0xff, 0xff]
+  })
+}
+
 test "a comment ends at a lone CR" with scenarios {
   with_tool(() => {
     write_file("a.s", "# Adds one.\rput r2+1\r")
