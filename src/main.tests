@@ -309,6 +309,25 @@ test "run says to assemble a program that may be assembly" with scenarios {
   })
 }
 
+test "whatever is wrong with a program, the hint is given just if it could be text" (
+  op: instructions.Op?,
+  rest: List<u8>,
+  stream: Stream,
+) with scenarios {
+  set_time_limit(120s)
+  var bytes = copy rest
+  if op is some(first) { bytes.insert(0, first.code) }
+  if each(false, true) { bytes.grow_to(bytes.size.round_up(8), 1) }
+  with_tool(() => {
+    write_file("p", bytes)
+    write_file("halt", halt)
+    result = run_command("run {if stream is :fetch { "p halt" } else { "halt p" }} --max-cycles 9")
+    could_be_text = bytes.size > 0 and bytes.all(byte => byte > 0)
+    expect result.stderr.ends_with("; if this is assembly, assemble it first\n")
+      == (result.exit_code == 2 and could_be_text)
+  })
+}
+
 test "a valid program with no zero byte runs" with scenarios {
   with_tool(() => {
     add = "add r1, r1, r1-1"
