@@ -59,6 +59,8 @@ None.
 - In a memory file or in assembly, a line ends with LF, CR LF or a lone CR, and a comment ends with
   it. A byte-order mark at the start of the file is skipped.
 - Those files have to be UTF-8 with no zero byte, even in their comments.
+- If `run` refuses a program that isn't empty and has no zero byte, its message goes on to say `if this
+  is assembly, assemble it first`.
 - `--out` may not name one of the command's inputs, even if standard output goes there.
 - `run` also refuses an `--out` before the first cycle, with 3, if it ends in a slash, is a link into a
   missing folder, or may not be looked at. A loop of links, or a name that's too long, is a bad option.

@@ -118,7 +118,12 @@ fn assemble(stream: Stream, source: cli.File, out: cli.File) -> u8 fails Failure
 
 fn read_program(file: cli.File, stream: Stream) -> Program fails Failure {
   bytes = read_bytes(file)
-  instructions.decode(bytes, stream) catch e { fail :bad_input("{file.text()}: {e}") }
+  instructions.decode(bytes, stream) catch e {
+    // Assembly can't have a zero byte, and nearly every byte program does.
+    may_be_text = not bytes.is_empty() and not bytes.has(0)
+    hint = if may_be_text { "; if this is assembly, assemble it first" } else { "" }
+    fail :bad_input("{file.text()}: {e}{hint}")
+  }
 }
 
 fn read_image(file: cli.File) -> List<Int> fails Failure {
