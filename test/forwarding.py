@@ -10,12 +10,13 @@ DEPTH = 65536
 ROUNDS = 30
 
 
-def run(fetch, compute, words, forward):
+def run(fetch, compute, words, forward, hit=4, miss=200):
     for stream, source in [("fetch", fetch), ("compute", compute)]:
         pathlib.Path("source").write_text(source.replace(";", "\n"))
         subprocess.run([program, "assemble", stream, "source", "--out", stream], check=True)
     pathlib.Path("memory").write_text("0 " * words)
     options = f"--memory memory --out after --depth {DEPTH} --forward {forward}"
+    options += f" --hit {hit} --miss {miss}"
     report = subprocess.run(
         [program, "run", "fetch", "compute", *options.split()],
         check=True, stdout=subprocess.PIPE, text=True, timeout=30,
@@ -86,3 +87,20 @@ report, words = run(
 assert words == [3 * count, 3 * count * (count + 1) // 2], report
 assert [peak(report, queue) for queue in ["operand", "address"]] == [DEPTH] * 2, report
 assert f"Forwarded: {count:,} loads" in report, report
+
+# Memory is as slow as it can be, so the queues fill with totals that wait for it. Fetch can't start
+# a round until compute has taken the last total of the one before.
+compute_round = [
+    repeat("puts", "r1", DEPTH, "put 3"),
+    repeat("takes", "r1", DEPTH, "take r2; add r3, r3, r2"),
+    "reply 0",
+]
+fetch_round = [repeat("adds", "r1", DEPTH, "store_add 0; load 0"), "take_reply r2"]
+report, words = run(
+    f"{repeat('round', 'r4', ROUNDS, ';'.join(fetch_round))}; store 1",
+    f"{repeat('round', 'r4', ROUNDS, ';'.join(compute_round))}; put r3",
+    words=2, forward=3, hit=1_000_000, miss=1_000_000,
+)
+assert words == [3 * count, 3 * count * (count + 1) // 2], report
+assert [peak(report, queue) for queue in ["operand", "address"]] == [DEPTH] * 2, report
+assert "memory hasn't answered" in report and "being forwarded" not in report, report
