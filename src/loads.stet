@@ -12,9 +12,8 @@ import ./traffic { Channel, Source }
 // chain, so that the result can reach them without a search of the queue. `earlier` is the number
 // of the next load in that chain, or 0 at its end.
 pub type Answer =
-  | direct(value: Int, arrives: Due)  // It was read from memory, or sent.
+  | direct(value: Int, arrives: Due)  // It was sent, or memory decides when it arrives.
   | forwarded(value: Int, arrives: Due)
-  | added(value: Int, arrives: Due)    // It's forwarded, but memory takes longer to do the adding.
   | awaited(word: Size, earlier: Int)  // The store has no result yet.
 
 pub data Loaded { requested: Cycle, answer: Answer }
@@ -25,16 +24,16 @@ pub fn Answer.arrives(self) -> Due? {
   claim (result is none) == (@value() is none)
 
   match self {
-    :direct(_, due) | :forwarded(_, due) | :added(_, due) => due
+    :direct(_, due) | :forwarded(_, due) => due
     :awaited(_, _) => none
   }
 }
 
 // The answer to a forwarded load, which forwarding alone would deliver at `due`. If its store adds,
-// `added` is when that finishes.
+// `added` is when that finishes. A total that has to wait for that is memory's answer.
 fn Answer.of_store(value: Int, due: Due, added: Due?) -> Answer {
   if added is some(finish) and finish > due {
-    :added(value, finish)
+    :direct(value, finish)
   } else {
     :forwarded(value, due)
   }
@@ -81,7 +80,7 @@ pub spec fn Loads.depths(self) -> (Int, Int) { (@ring.depth(), @chains.depth()) 
 
 pub spec fn Answer.value(self) -> Int? {
   match self {
-    :direct(value, _) | :forwarded(value, _) | :added(value, _) => value
+    :direct(value, _) | :forwarded(value, _) => value
     :awaited(_, _) => none
   }
 }
@@ -201,13 +200,15 @@ pub spec fn Loads.has_no_early_total(self, memory: Memory, now: Cycle) -> Bool {
   }
 }
 
-// One value was added to the queue. If it wasn't forwarded, it's one that memory allows a load to
-// have.
+// One value was added to the queue. If memory answers it, it's one that memory allows a load to
+// have, or else a total that's forwarded.
 pub spec fn queued_word(before: Loads, after: Loads, from: Memory, address: Int) -> Bool {
   0 <= address < from.size()
     and after.ring.history.size == before.ring.history.size + 1
     and match after.ring.history[before.ring.history.size].answer {
-      :direct(value, _) => from.load(address) == value
+      :direct(value, _) if from.load(address) is some(held) => value == held
+      :direct(_, _) =>
+        before.delay is not none and from.source(address) is :nth_store(n) and from.is_addition(n)
       else => before.delay is not none and from.load(address) is none
     }
 }
@@ -228,9 +229,8 @@ fn Loads.forward(
 
   // If its result is already queued, the delay counts from the load.
   claim match @ring.history[old @sources.size].answer {
-    :direct(_, _) => false
     :forwarded(_, arrives) => arrives == now + delay
-    :added(_, arrives) =>
+    :direct(_, arrives) =>
       arrives > now + delay and arrives == added_at(from, writes, from.latest_store(address))
     :awaited(word, _) => word == address
   }
@@ -315,7 +315,7 @@ spec fn is_answered(
   due = max(was.requested, now) + delay
   load.requested == was.requested and load.answer.value() == value and match load.answer {
     :forwarded(_, arrives) => arrives == due and (added else due) <= due
-    :added(_, arrives) => arrives == added and arrives > due
+    :direct(_, arrives) => arrives == added and arrives > due
     else => false
   }
 }

@@ -80,5 +80,6 @@ test "a total arrives when forwarding or adding is done, whichever is later" {
   expect bench.load(0, 0)
   bench.put(5, 0)
   for now in [6, 7, 8] { expect bench.load(0, now) }
-  expect bench.answers() == [:added(15, 10), :added(15, 10), :forwarded(15, 10), :forwarded(15, 11)]
+  expect bench.answers()
+    == [:direct(15, 10), :direct(15, 10), :forwarded(15, 10), :forwarded(15, 11)]
 }

@@ -154,6 +154,7 @@ inline fn Machine.advance(edit self, limit: Cycle) -> Ending? {
   prove @state() == start.after_all(@turns) and start.allows_all(@turns, depths)
 
   if is_fault(fetch) or is_fault(compute) {
+    // Memory keeps its size, so an address that was outside it still is when the cycle ends.
     prove @queues.memory.size() == (old @queues).memory.size()
     prove @is_fair_to(@fetch, fetch) and @is_fair_to(@compute, compute)
     @spend(fetch, compute, @now + 1)

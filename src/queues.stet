@@ -151,9 +151,7 @@ pub inline fn Queues.take_operand(edit self, edit register: Int, now: Cycle) -> 
 
   if @operands.ring.is_empty() { return :operand_empty }
   match @operands.ring.at(0).answer {
-    :direct(value, due) | :added(value, due) => {
-      if due > now { return :operand_in_flight } else { register = value }
-    }
+    :direct(value, due) => if due > now { return :operand_in_flight } else { register = value }
     :forwarded(value, due) => if due > now { return :operand_forwarding } else { register = value }
     :awaited(_, _) => return :operand_no_result
   }
@@ -189,9 +187,7 @@ pub inline fn Queues.take_index(edit self, edit register: Int, now: Cycle) -> Ac
 
   if @indexes.ring.is_empty() { return :index_empty }
   match @indexes.ring.at(0).answer {
-    :direct(value, due) | :added(value, due) => {
-      if due > now { return :index_in_flight } else { register = value }
-    }
+    :direct(value, due) => if due > now { return :index_in_flight } else { register = value }
     :forwarded(value, due) => if due > now { return :index_forwarding } else { register = value }
     :awaited(_, _) => return :index_no_result
   }
