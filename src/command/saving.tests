@@ -1,0 +1,77 @@
+// What `run` does with --out. test/out.py tries it on real folders, links and streams.
+import server/scenarios { CommandResult, check_all_or_nothing, read_file, run_command, write_file }
+import ../main { outcome, run_sources, with_tool }
+
+test "a finished run saves memory" with scenarios {
+  with_tool(() => {
+    result = run_sources("load 0; store 3", "take r1; put r1+5", "--out o")
+    expect outcome(result) == (0, ["Finished after 205 cycles."])
+    expect read_file("o") == "10\n11\n12\n15\n"
+  })
+}
+
+test "a later run reads the total that was saved" with scenarios {
+  with_tool(() => {
+    fetch = "set r1, 1; store_add 0; store_add r1-1; store_add r1"
+    expect run_sources(fetch, "put 5; put 7; put 1", "--out o", memory: "100 20").exit_code == 0
+    saved = read_file("o") else panic("the run finished")
+    result = run_sources(
+      "load_index 0; take_index r1; load r1",
+      "halt",
+      "--hit 2 --miss 10",
+      memory: saved,
+    )
+
+    expect result.exit_code == 1
+    expect result.stdout == """
+      Fault after 12 cycles.
+        fetch used word 112, which is outside memory, at instruction 2 (load r1)
+        compute has halted
+
+      Compute took no operands.
+
+      Fetch                                                 cycles  share
+        waiting on the index queue: memory hasn't answered       9  75.0%
+        working                                                  2  16.7%
+        using a word outside memory                              1   8.3%
+
+      Compute   cycles   share
+        halted      12  100.0%
+
+      Queue      depth  peak  passed  left
+        operand     32     0       0     0
+        index       32     1       1     0
+        address     32     0       0     0
+        result      32     0       0     0
+        reply       32     0       0     0
+
+      Memory: 2 words, 0 cache hits, 1 miss.
+
+      """
+  })
+}
+
+test "whatever fails, saved memory is the old file or the new one" with scenarios {
+  with_tool(() => {
+    expect run_sources("store 0", "put 1").exit_code == 0
+    write_file("o", "old")
+    check_all_or_nothing("run f c --memory m --out o")
+  })
+}
+
+test "an --out whose folder is missing is refused before the run" with scenarios {
+  with_tool(() => {
+    expect run_sources("load 0", "halt", "--out missing/after.txt", memory: "4")
+      == CommandResult { exit_code: 3, stderr: "sfc: missing/after.txt: no such file or folder\n" }
+  })
+}
+
+test "a bad option or input comes before a bad --out" with scenarios {
+  inputs = each("f c --depth 0", "gone c", "f gone", "c c", "f empty", "f c -m gone", "f c -m f")
+  with_tool(() => {
+    expect run_sources("store 0", "put 1").exit_code == 0
+    write_file("empty", "")
+    result = run_command("run {inputs} --out missing/o")
+    expect result.exit_code == 2 and result == run_command("run {inputs}")
+  })
+}
