@@ -9,16 +9,24 @@ pub fn refused(message: Str) -> CommandResult {
   CommandResult { exit_code: 2, stderr: "sfc: {message}\n" }
 }
 
-// Assembles two programs, whose lines are joined by semicolons, and runs them.
+const four_words = "10 11 12 13"
+
+// Assembles two programs, whose lines are joined by semicolons, into the files f and c. Memory's
+// words go in m.
+pub fn write_inputs(fetch: Str, compute: Str, memory: Str = four_words) {
+  write_file("f", assembly.assemble(fetch.replace(";", "\n"), :fetch))
+  write_file("c", assembly.assemble(compute.replace(";", "\n"), :compute))
+  write_file("m", memory)
+}
+
+// Writes those three files, and runs them.
 pub fn run_sources(
   fetch: Str,
   compute: Str,
   options: Str = "",
-  memory: Str = "10 11 12 13",
+  memory: Str = four_words,
 ) -> CommandResult {
-  write_file("f", assembly.assemble(fetch.replace(";", "\n"), :fetch))
-  write_file("c", assembly.assemble(compute.replace(";", "\n"), :compute))
-  write_file("m", memory)
+  write_inputs(fetch, compute, memory)
   run_command("run f c --memory m {options}")
 }
 

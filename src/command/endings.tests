@@ -114,7 +114,7 @@ test "a fault blames only the stream that has it, and saves nothing" with scenar
   })
 }
 
-test "the other ways that a run can stop" with scenarios {
+test "both streams may fault in one cycle" with scenarios {
   with_tool(() => {
     expect outcome(run_sources("load 4", "div r1, r1, 0"))
       == (
@@ -125,11 +125,20 @@ test "the other ways that a run can stop" with scenarios {
           "  compute divided by zero at instruction 0 (div r1, r1, 0)",
         ],
       )
+  })
+}
 
+test "an unpaired store says which half is missing" with scenarios {
+  with_tool(() => {
     expect outcome(run_sources("store 0; store 1", "halt"))
       == (1, ["Unpaired store after 2 cycles: both streams halted with no result for 2 addresses."])
     expect outcome(run_sources("halt", "put 1"))
       == (1, ["Unpaired store after 1 cycle: both streams halted with no address for 1 result."])
+  })
+}
+
+test "a run that the limit stops says where each stream is" with scenarios {
+  with_tool(() => {
     expect outcome(run_sources("jump 0", "take r1", "--max-cycles 5000"))
       == (
         1,

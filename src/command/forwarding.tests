@@ -127,7 +127,8 @@ test "loads in both queues await one result" with scenarios {
   })
 }
 
-test "without --forward, those loads deadlock" with scenarios {
+test "without --forward, a load deadlocks if its store's result needs a later operand"
+    with scenarios {
   with_tool(() => {
     result = run_sources(
       "store 0; load_index 0; send 1; load 0; take_index r1; store r1",

@@ -3,7 +3,7 @@ import server/scenarios
 import ../main { run_sources, with_tool }
 
 // This is the run that machine.tests works through by hand.
-test "a whole report" with scenarios {
+test "a report has the ending, the lead, each stream's time, the queues and memory" with scenarios {
   with_tool(() => {
     result = run_sources(
       "load 0; load 1; store 2; load 2",
@@ -62,14 +62,14 @@ test "each queue's figures are in its own row" with scenarios {
   })
 }
 
-test "the report of a run that takes no time" with scenarios {
+test "a run that takes no operands has no lead" with scenarios {
   with_tool(() => {
     stdout = run_sources("halt", "halt").stdout
     expect stdout.starts_with("Finished after 0 cycles.\n\nCompute took no operands.\n")
   })
 }
 
-test "rows that tie are in the order of memory, no result and forwarding" with scenarios {
+test "the index queue's rows tie in the order of memory, no result and forwarding" with scenarios {
   with_tool(() => {
     stdout = run_sources(
       "load_index 0; take_index r1; store 1; load_index 1; take_index r1",
@@ -85,7 +85,8 @@ test "rows that tie are in the order of memory, no result and forwarding" with s
   })
 }
 
-test "the operand queue's rows tie in the same order" with scenarios {
+test "the operand queue's rows tie in the order of memory, no result and forwarding"
+    with scenarios {
   with_tool(() => {
     stdout = run_sources(
       "load 0; store 1; load 1; store 2; load 2; a: jump a",

@@ -1,7 +1,7 @@
 // Bad inputs and options, and what's said of them.
 import server/scenarios { read_file, run_command, write_file }
 import ../instructions { Stream }
-import ../main { halt, refused, run_sources, with_tool }
+import ../main { halt, refused, run_sources, with_tool, write_inputs }
 
 test "assemble saves nothing after a mistake" with scenarios {
   with_tool(() => {
@@ -24,22 +24,24 @@ test "assemble refuses a source with no instructions" with scenarios {
   })
 }
 
-test "run refuses bad files and options" with scenarios {
+test "run says where a program or a memory file is wrong" with scenarios {
   with_tool(() => {
-    expect run_sources("send 1", "take r1", "--out m")
-      == refused("--out would replace m, which is an input")
+    write_inputs("send 1", "take r1", memory: "1\ntwo")
     expect run_command("run c f")
       == refused("c: instruction 0, at byte 0: only the other stream can do that")
-    write_file("m", "1\ntwo")
     expect run_command("run f c -m m")
       == refused("m: line 2: expected a signed 64-bit number, and found `two`")
+  })
+}
+
+test "run names an option that's out of range" with scenarios {
+  with_tool(() => {
+    write_inputs("send 1", "take r1")
     for options in ["--depth 0", "--depth 65537", "--lines 3", "--hit 0", "--hit 9 --miss 8"] {
       result = run_command("run f c {options}")
       expect result.exit_code == 2 and result.stdout == ""
       expect result.stderr.contains(options.cut(' ').0)
     }
-
-    expect run_command("run f c --out missing/o").exit_code == 3
   })
 }
 

@@ -1,6 +1,6 @@
 // What `run` does with --out. test/out.py tries it on real folders, links and streams.
 import server/scenarios { CommandResult, check_all_or_nothing, read_file, run_command, write_file }
-import ../main { outcome, run_sources, with_tool }
+import ../main { outcome, refused, run_sources, with_tool }
 
 test "a finished run saves memory" with scenarios {
   with_tool(() => {
@@ -56,6 +56,13 @@ test "whatever fails, saved memory is the old file or the new one" with scenario
     expect run_sources("store 0", "put 1").exit_code == 0
     write_file("o", "old")
     check_all_or_nothing("run f c --memory m --out o")
+  })
+}
+
+test "an --out that's an input is refused" with scenarios {
+  with_tool(() => {
+    expect run_sources("send 1", "take r1", "--out m")
+      == refused("--out would replace m, which is an input")
   })
 }
 
