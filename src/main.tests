@@ -1,5 +1,6 @@
 // Helpers for the tests in command/, which run the real main on a simulated machine.
 import server/scenarios { CommandResult, run_command, write_file }
+import ./queues { Queue }
 
 pub const halt = [u8(0); 8]
 
@@ -34,4 +35,21 @@ pub fn run_sources(
 pub fn outcome(result: CommandResult) -> (Int, List<Text>) {
   expect result.stderr == ""
   (result.exit_code, result.stdout.cut_text("\n\n").0.lines().map(line => "{line}"))
+}
+
+pub fn has_line(result: CommandResult, line: Str) -> Bool { result.stdout.lines().has(line) }
+
+// The cycles that the report counts for this wait, or none if it has no such row.
+pub fn cycles_waiting(result: CommandResult, queue: Queue, reason: Str) -> Int? {
+  figures = try result.stdout.cut_text("  waiting on the {queue.name} queue: {reason}").1
+  (try figures.words().first()).replace(",", "").to_int()
+}
+
+const reports = embed "command/reports/"
+
+// A test first states the part of a report that it's about. It can then compare all of the report
+// with one of these files, so that no other figure changes unnoticed.
+pub fn whole_report(name: Str) -> Text {
+  (_, bytes) = reports.first_where(file => file.0 == "{name}.txt") else panic("no report {name}")
+  bytes.utf8_lossy()
 }
