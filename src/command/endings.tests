@@ -1,6 +1,6 @@
 // Runs that don't finish: deadlocks, faults, unpaired stores and the cycle limit.
 import server/scenarios { read_file }
-import ../main { outcome, run_sources, with_tool }
+import ../main { has_line, outcome, run_sources, whole_report, with_tool }
 
 test "a deadlock names the queue that each stream is waiting on" with scenarios {
   with_tool(() => {
@@ -148,5 +148,38 @@ test "a run that the limit stops says where each stream is" with scenarios {
           "  compute is at instruction 0 (take r1)",
         ],
       )
+  })
+}
+
+test "a stream that's blocked for good doesn't stop a run while the other loops" with scenarios {
+  with_tool(() => {
+    options = "--out /dev/stdout --max-cycles 1500"
+    result = run_sources("take_reply r1", "a: jump a", options, memory: "4\n")
+    expect result.exit_code == 1 and has_line(result, "Stopped by the limit, after 1,500 cycles.")
+    expect result.stdout == whole_report("blocked_beside_loop")
+  })
+}
+
+test "a remainder by a word that's zero is a fault" with scenarios {
+  with_tool(() => {
+    result = run_sources(
+      "load 0; take_reply r1",
+      "take r1; rem r2, r1, r1; reply r2",
+      "--hit 2 --miss 10",
+      memory: "0\n",
+    )
+
+    expect result.exit_code == 1
+    expect has_line(result, "  compute divided by zero at instruction 1 (rem r2, r1, r1)")
+    expect result.stdout == whole_report("remainder_by_zero")
+  })
+}
+
+test "spare results only end a run once its paired store has finished" with scenarios {
+  with_tool(() => {
+    result = run_sources("store 0", "put 1; put 2; put 3", "--hit 2 --miss 10", memory: "4\n")
+    expect outcome(result)
+      == (1, ["Unpaired store after 10 cycles: both streams halted with no address for 2 results."])
+    expect result.stdout == whole_report("results_unpaired")
   })
 }

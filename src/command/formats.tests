@@ -1,6 +1,6 @@
 // What assembly, byte programs and memory files may hold.
 import server/scenarios { CommandResult, read_file, read_file_bytes, run_command, write_file }
-import ../main { halt, outcome, refused, run_sources, with_tool }
+import ../main { halt, outcome, refused, run_sources, whole_report, with_tool }
 
 test "assemble saves a byte program" with scenarios {
   with_tool(() => {
@@ -94,5 +94,21 @@ test "a byte that text can't have is found, even in a comment" (
     write_file("m", concat([before, "#", [bad_byte], after]))
     expect run_command(command) == refused("m: line {comments.size + 1}: it isn't UTF-8 text")
     expect read_file("o") is none
+  })
+}
+
+test "a memory file may mix a byte-order mark, signs, tabs, comments and line ends" with scenarios {
+  with_tool(() => {
+    memory = "\u{feff}1 +2 # first\r-3\r\n\n4\t5#6"
+    result = run_sources("halt", "halt", "--out /dev/stdout", memory)
+    expect result.exit_code == 0
+    expect result.stdout == whole_report("no_cycles") + "1\n2\n-3\n4\n5\n"
+  })
+}
+
+test "a word that doesn't fit in 64 bits is refused" with scenarios {
+  with_tool(() => {
+    expect run_sources("halt", "halt", memory: "1\n9223372036854775808\n")
+      == refused("m: line 2: expected a signed 64-bit number, and found `9223372036854775808`")
   })
 }

@@ -1,6 +1,6 @@
 // The options that shape the machine.
 import server/scenarios { run_command }
-import ../main { outcome, run_sources, with_tool }
+import ../main { has_line, outcome, run_sources, whole_report, with_tool }
 
 test "each queue's depth can be set alone" with scenarios {
   (queue, fetch, compute) = each(
@@ -43,5 +43,19 @@ test "--forward is from 1 to 1,000,000" with scenarios {
       result = run_command("run f c --forward {cycles}")
       expect result.exit_code == 2 and result.stdout == "" and result.stderr.contains("--forward")
     }
+  })
+}
+
+test "in a cache of two one-word lines, word 2 pushes word 0 out" with scenarios {
+  with_tool(() => {
+    result = run_sources(
+      "store 0; load 0; load 2; load 0; store 1",
+      "put 5; take r1; take r2; take r3; add r1, r1, r2; add r1, r1, r3; put r1",
+      "--out /dev/stdout --operand-depth 1 --hit 2 --miss 10 --lines 2 --line-words 1",
+      memory: "1 2 3\n",
+    )
+
+    expect result.exit_code == 0 and has_line(result, "Memory: 3 words, 1 cache hit, 4 misses.")
+    expect result.stdout == whole_report("line_pushed_out") + "5\n13\n3\n"
   })
 }

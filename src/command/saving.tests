@@ -36,10 +36,11 @@ test "whatever fails, saved memory is the old file or the new one" with scenario
   })
 }
 
-test "an --out that's an input is refused" with scenarios {
+test "an --out that's an input is refused, however it's spelled" with scenarios {
   with_tool(() => {
-    expect run_sources("send 1", "take r1", "--out m")
-      == refused("--out would replace m, which is an input")
+    is_input = refused("--out would replace m, which is an input")
+    expect run_sources("send 1", "take r1", "--out m") == is_input
+    expect run_sources("store 0", "put 1", "--out ./m", memory: "4\n") == is_input
   })
 }
 
@@ -57,5 +58,20 @@ test "a bad option or input comes before a bad --out" with scenarios {
     write_file("empty", "")
     result = run_command("run {inputs} --out missing/o")
     expect result.exit_code == 2 and result == run_command("run {inputs}")
+  })
+}
+
+test "--out /dev/stdout prints the words that a run computed, after its report" with scenarios {
+  with_tool(() => {
+    result = run_sources(
+      "load 0; take_reply r1; store r1; store r1+1; store r1+2; store r1+3",
+      "take r1; reply 1; div r2, r1, 2; put r2; rem r2, r1, 2; put r2; "
+        + "shr r2, r1, 1; put r2; shl r2, r1, 65; put r2",
+      "--out /dev/stdout --hit 2 --miss 10",
+      memory: "-7 0 0 0 0\n",
+    )
+
+    expect result.exit_code == 0
+    expect result.stdout == whole_report("negative_arithmetic") + "-7\n-3\n-1\n-4\n-14\n"
   })
 }
