@@ -33,7 +33,7 @@ pub spec fn added_to(queued: Traffic, address: Int, count: Int) -> Int {
 
 // Of the first `count` stores, `latest` is the number of the last to this address, or 0 if none is.
 proof fn holds_total(words: Memory, queued: Traffic, address: Int, latest: Int, count: Int) {
-  require queued.stores == words.stores, queued.results == words.given
+  require queued.stores == words.stores, queued.results == words.results
   require 0 <= address < words.image.size, is_only_added_to(queued, address)
   require 0 <= latest <= count <= words.written.size
   require latest == 0 or words.stores[latest - 1].address == address
@@ -44,7 +44,7 @@ proof fn holds_total(words: Memory, queued: Traffic, address: Int, latest: Int, 
 
   if latest < count {
     holds_total(words, queued, address, latest, count - 1)
-  } else if count > 0 and words.addresses.history[count - 1].adds_to is some(earlier) {
+  } else if count > 0 and words.address_queue.history[count - 1].adds_to is some(earlier) {
     holds_total(words, queued, address, earlier, count - 1)
   }
 }

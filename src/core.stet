@@ -49,7 +49,7 @@ pub inline fn Core.step(edit self, edit queues: Queues, now: Cycle) -> Activity 
 
   // Without forwarding, a load never runs while a store to its address is unfinished. No
   // instruction finishes one.
-  spec stores = (old queues).memory.addresses
+  spec stores = (old queues).memory.address_queue
   claim if result is :working
       and side.instruction().op is :load | :load_index
       and queues.forward() is none {
@@ -128,8 +128,8 @@ pub fn Core.is_blocked(self, queues: Queues, now: Cycle) -> Bool {
     :load => queues.operands.ring.is_full() or queues.holds_up_load(@x())
     :load_index => queues.indexes.ring.is_full() or queues.holds_up_load(@x())
     :send => queues.operands.ring.is_full()
-    :store | :store_add => queues.memory.addresses.is_full()
-    :put => queues.memory.results.is_full()
+    :store | :store_add => queues.memory.address_queue.is_full()
+    :put => queues.memory.result_queue.is_full()
     :reply => queues.replies.is_full()
     :take_operand => not queues.operands.can_take(now)
     :take_index => not queues.indexes.can_take(now)
@@ -149,8 +149,8 @@ pub spec fn Core.awaited(self, queues: Queues, now: Cycle) -> Queue? {
     :load | :send if queues.operands.ring.is_full() => :operand
     :load_index if queues.indexes.ring.is_full() => :index
     :load | :load_index if queues.forward() is none and queues.memory.load(@x()) is none => :address
-    :store | :store_add if queues.memory.addresses.is_full() => :address
-    :put if queues.memory.results.is_full() => :result
+    :store | :store_add if queues.memory.address_queue.is_full() => :address
+    :put if queues.memory.result_queue.is_full() => :result
     :reply if queues.replies.is_full() => :reply
     :take_operand if not can_take(queues.operands, now) => :operand
     :take_index if not can_take(queues.indexes, now) => :index

@@ -29,7 +29,7 @@ pub proof fn other_timing_is_harmless(finished: Machine, other: Machine) {
   require finished.start() == other.start(), finished.has_finished()
   claim not faults(other.state())
   claim if both_halted(other.state()) {
-    other.queues.memory.addresses.size == other.queues.memory.results.size
+    other.queues.memory.address_queue.size == other.queues.memory.result_queue.size
   }
 
   others_can_follow(finished, other, deepest)

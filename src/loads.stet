@@ -43,7 +43,7 @@ fn Answer.of_store(value: Int, due: Due, added: Due?) -> Answer {
 inline fn added_at(from: Memory, writes: Ring<Due>, place: Size) -> Due? {
   proved require place < writes.size and writes.size == from.paired()
 
-  if from.addresses.at(place).adds_to is none { none } else { writes.at(place) }
+  if from.address_queue.at(place).adds_to is none { none } else { writes.at(place) }
 }
 
 pub type Loads {
@@ -172,7 +172,7 @@ pub inline fn Loads.load(
 // It has been told of each of this memory's paired stores, and has a chain for each that can wait.
 pub spec fn Loads.follows(self, memory: Memory) -> Bool {
   @written == memory.written
-    and @depths().1 == memory.addresses.depth()
+    and @depths().1 == memory.address_queue.depth()
     and @written.size + @chains.size <= memory.stores.size
 }
 
@@ -195,7 +195,7 @@ pub spec fn Loads.has_no_early_total(self, memory: Memory, now: Cycle) -> Bool {
         and memory.is_addition(store)
         and @ring.history[n].answer.arrives() is some(arrives)
         and arrives <= now {
-      store < memory.addresses.popped
+      store < memory.address_queue.popped
     }
   }
 }
@@ -240,14 +240,15 @@ fn Loads.forward(
   @forwarded += 1
   store = from.latest_store(address)
   @sources = proof_only(@sources + [from.source(address)])
-  if store < from.results.size {
-    answer = Answer.of_store(from.results.at(store), now + delay, added_at(from, writes, store))
+  if store < from.result_queue.size {
+    answer =
+      Answer.of_store(from.result_queue.at(store), now + delay, added_at(from, writes, store))
     @ring.push(Loaded { requested: now, answer })
     return
   }
 
   @early += 1
-  chain = store - from.results.size
+  chain = store - from.result_queue.size
   reach_chain(edit @chains, chain)
   @ring.push(Loaded { requested: now, answer: :awaited(address, @chains.at(chain)) })
   @chains.set(chain, @ring.popped + @ring.size)

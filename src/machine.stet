@@ -193,15 +193,19 @@ fn Machine.both_halted(self) -> Bool { @fetch.has_halted() and @compute.has_halt
 fn Machine.ending_at_rest(self) -> Ending {
   if not @both_halted() { return :deadlock }
   memory = @queues.memory
-  if memory.addresses.is_empty() and memory.results.is_empty() { :finished } else { :unpaired }
+  if memory.address_queue.is_empty() and memory.result_queue.is_empty() {
+    :finished
+  } else {
+    :unpaired
+  }
 }
 
 // What each ending says about the machine.
 pub spec fn Machine.has_ended(self, ending: Ending) -> Bool {
   match ending {
     :finished => @has_finished()
-    :unpaired =>
-      @is_at_rest() and @queues.memory.addresses.is_empty() != @queues.memory.results.is_empty()
+    :unpaired => @is_at_rest()
+      and @queues.memory.address_queue.is_empty() != @queues.memory.result_queue.is_empty()
     :deadlock => @is_deadlocked() and @names_awaited_queues()
     :fault => @names_real_fault()
     :cycle_limit => not @is_at_rest() and not @is_deadlocked()
@@ -210,7 +214,9 @@ pub spec fn Machine.has_ended(self, ending: Ending) -> Bool {
 
 // No store was lost.
 pub spec fn Machine.has_finished(self) -> Bool {
-  @is_at_rest() and @queues.memory.addresses.is_empty() and @queues.memory.results.is_empty()
+  @is_at_rest()
+    and @queues.memory.address_queue.is_empty()
+    and @queues.memory.result_queue.is_empty()
 }
 
 pub spec fn Machine.is_at_rest(self) -> Bool {

@@ -14,27 +14,29 @@ type Word { value: Int, last_store: Int }
 // none.
 pub data Address { word: Size, adds_to: Int? }
 
-// A store keeps its slot in both queues until it has finished. Once it's paired, its slot in
-// `results` holds the value that it will write. Stores finish in order, so even one that adds knows
-// that by then, and a load that's forwarded can have it.
+// A store keeps its slot in both queues until it has finished.
 pub type Memory {
   words: List<Word>,
-  pub readonly addresses: Ring<Address>,
-  pub readonly results: Ring<Int>,
-  pub readonly image: ProofOnly<List<Int>>,
+  pub readonly address_queue: Ring<Address>,
 
-  // Every store so far, every result as it was given, and what each paired store writes.
+  // When a store that adds is paired, its total replaces its result here. Stores finish in order,
+  // so the total is known by then, and a load that's forwarded can have it.
+  pub readonly result_queue: Ring<Int>,
+
+  // These are Traffic's fields of the same names: the first words, every store so far, every result
+  // as it was given, and what each paired store writes.
+  pub readonly image: ProofOnly<List<Int>>,
   pub readonly stores: ProofOnly<List<Store>> = proof_only([]),
-  pub readonly given: ProofOnly<List<Int>> = proof_only([]),
+  pub readonly results: ProofOnly<List<Int>> = proof_only([]),
   pub readonly written: ProofOnly<List<Int>> = proof_only([]),
 }
-  claim @addresses.popped == @results.popped and @words.size == @image.size
-  claim @stores.size == @addresses.history.size and @given.size == @results.history.size
-  claim @written.size == min(@stores.size, @given.size)
-  claim every n, value in @results.history {
-    value == if n < @written.size { @written[n] } else { @given[n] }
+  claim @address_queue.popped == @result_queue.popped and @words.size == @image.size
+  claim @stores.size == @address_queue.history.size and @results.size == @result_queue.history.size
+  claim @written.size == min(@stores.size, @results.size)
+  claim every n, value in @result_queue.history {
+    value == if n < @written.size { @written[n] } else { @results[n] }
   }
-  claim every n, address in @addresses.history {
+  claim every n, address in @address_queue.history {
     address.word == @stores[n].address
       and address.word < @words.size
       and n < @words[address.word].last_store
@@ -43,10 +45,10 @@ pub type Memory {
     if word.last_store == 0 {
       word.value == @image[address]
     } else {
-      0 < word.last_store <= @addresses.history.size
+      0 < word.last_store <= @address_queue.history.size
         and @stores[word.last_store - 1].address == address
-        and (word.last_store > @results.popped
-          or word.value == @results.history[word.last_store - 1])
+        and (word.last_store > @result_queue.popped
+          or word.value == @result_queue.history[word.last_store - 1])
     }
   }
   claim @links_additions() and @has_summed()
@@ -54,14 +56,14 @@ pub type Memory {
 // A store that adds names the one before it to its word. Once that has finished, the word holds
 // what the store adds to, until it finishes too.
 spec fn Memory.links_additions(self) -> Bool {
-  every n, address in @addresses.history {
+  every n, address in @address_queue.history {
     match address.adds_to {
       none => @stores[n].adds_to is none
       some(earlier) => is_previous(@stores, earlier, n)
         and @stores[n].adds_to is some(source)
         and source
           == (if earlier == 0 { :known(@image[address.word]) } else { :nth_store(earlier - 1) })
-        and (not (earlier <= @results.popped <= n)
+        and (not (earlier <= @result_queue.popped <= n)
           or source.value(@written) == @words[address.word].value)
     }
   }
@@ -77,20 +79,20 @@ spec fn is_previous(stores: [Store], number: Int, n: Int) -> Bool {
 spec fn Memory.has_summed(self) -> Bool {
   every n, value in @written {
     match @stores[n].adds_to {
-      none => value == @given[n]
-      some(source) => source.value(@written) is some(held) and value == Int.wrap(held + @given[n])
+      none => value == @results[n]
+      some(source) => source.value(@written) is some(held) and value == Int.wrap(held + @results[n])
     }
   }
 }
 
 pub fn Memory.new(image: [Int], address_depth: Depth, result_depth: Depth) -> Memory {
   claim result.image == image
-  claim result.addresses.history.size == 0 and result.results.history.size == 0
+  claim result.address_queue.history.size == 0 and result.result_queue.history.size == 0
 
   Memory {
     words: image.map(value => Word { value, last_store: 0 }),
-    addresses: Ring.new(address_depth, Address { word: 0, adds_to: none }),
-    results: Ring.new(result_depth, 0),
+    address_queue: Ring.new(address_depth, Address { word: 0, adds_to: none }),
+    result_queue: Ring.new(result_depth, 0),
     image: proof_only(image),
   }
 }
@@ -98,7 +100,7 @@ pub fn Memory.new(image: [Int], address_depth: Depth, result_depth: Depth) -> Me
 pub fn Memory.size(self) -> Size { @words.size }
 
 pub spec fn Memory.traffic(self) -> Traffic {
-  Traffic { image: @image, stores: @stores, results: @given, written: @written }
+  Traffic { image: @image, stores: @stores, results: @results, written: @written }
 }
 
 pub spec fn Memory.source(self, address: Int) -> Source { @traffic().source(address) }
@@ -112,8 +114,9 @@ pub fn Memory.load(self, address: Size) -> Int? {
   proved require address < @size()
 
   // A load waits exactly when its address is still in the queue.
-  claim (result is none)
-    == any n in @addresses.popped..@addresses.history.size { @addresses.history[n].word == address }
+  claim (result is none) == any n in @address_queue.popped..@address_queue.history.size {
+    @address_queue.history[n].word == address
+  }
 
   // It's never stale. If the latest store to this address was the nth, it gets what that wrote.
   claim if result is some(value) {
@@ -126,17 +129,17 @@ pub fn Memory.load(self, address: Size) -> Int? {
   claim if result is not none { result == @source(address).value(@written) }
 
   word = @words[address]
-  if word.last_store > @addresses.popped { none } else { word.value }
+  if word.last_store > @address_queue.popped { none } else { word.value }
 }
 
 // Returns how many unfinished stores are ahead of the latest one to this address.
 pub fn Memory.latest_store(self, address: Size) -> Size {
   proved require address < @size() and @load(address) is none
-  claim result < @addresses.size and is_last(@stores, @addresses.popped + result, address)
+  claim result < @address_queue.size and is_last(@stores, @address_queue.popped + result, address)
 
-  claim @source(address) == :nth_store(@addresses.popped + result)
+  claim @source(address) == :nth_store(@address_queue.popped + result)
 
-  @words[address].last_store - 1 - @addresses.popped
+  @words[address].last_store - 1 - @address_queue.popped
 }
 
 spec fn is_last(stores: [Store], n: Int, address: Int) -> Bool {
@@ -145,25 +148,29 @@ spec fn is_last(stores: [Store], n: Int, address: Int) -> Bool {
 }
 
 pub fn Memory.queue_address(edit self, address: Size, adds: Bool = false) {
-  proved require address < @size() and not @addresses.is_full()
+  proved require address < @size() and not @address_queue.is_full()
   claim @traffic() == (old self).traffic().with_store(address, adds)
-  claim @results.popped == old @results.popped and @results.depth() == (old @results).depth()
+  claim @result_queue.popped == old @result_queue.popped
+    and @result_queue.depth() == (old @result_queue).depth()
 
   spec after = @traffic().with_store(address, adds)
   queued = Address { word: address, adds_to: if adds { @words[address].last_store } else { none } }
-  place = @addresses.size
-  if adds and place < @results.size { @results.set(place, @outcome(queued, @results.at(place))) }
-  @addresses.push(queued)
-  @words[address].last_store = @addresses.popped + @addresses.size
+  place = @address_queue.size
+  if adds and place < @result_queue.size {
+    @result_queue.set(place, @outcome(queued, @result_queue.at(place)))
+  }
+
+  @address_queue.push(queued)
+  @words[address].last_store = @address_queue.popped + @address_queue.size
   @stores = proof_only(after.stores)
   @written = proof_only(after.written)
 }
 
 // If the result has an address waiting for it, this returns that and the value to be written there.
 pub fn Memory.queue_result(edit self, value: Int) -> (Size, Int)? {
-  proved require not @results.is_full()
+  proved require not @result_queue.is_full()
   claim @traffic() == (old self).traffic().with_result(value)
-  claim @addresses == old @addresses
+  claim @address_queue == old @address_queue
   claim match result {
     some((_, written)) => @written == old @written + [written]
     none => @written == old @written
@@ -171,16 +178,16 @@ pub fn Memory.queue_result(edit self, value: Int) -> (Size, Int)? {
 
   spec after = @traffic().with_result(value)
   var write: (Size, Int)? = none
-  if @results.size < @addresses.size {
-    address = @addresses.at(@results.size)
+  if @result_queue.size < @address_queue.size {
+    address = @address_queue.at(@result_queue.size)
     written = @outcome(address, value)
-    @results.push(written)
+    @result_queue.push(written)
     write = (address.word, written)
   } else {
-    @results.push(value)
+    @result_queue.push(value)
   }
 
-  @given = proof_only(after.results)
+  @results = proof_only(after.results)
   @written = proof_only(after.written)
   write
 }
@@ -190,8 +197,8 @@ inline fn Memory.outcome(self, address: Address, given: Int) -> Int {
   proved require address.word < @size() and (address.adds_to else 0) <= @written.size
 
   earlier = address.adds_to else return given
-  if earlier > @results.popped {
-    @results.at(earlier - 1 - @results.popped) +% given
+  if earlier > @result_queue.popped {
+    @result_queue.at(earlier - 1 - @result_queue.popped) +% given
   } else {
     @words[address.word].value +% given
   }
@@ -199,30 +206,32 @@ inline fn Memory.outcome(self, address: Address, given: Int) -> Int {
 
 // The number of unfinished stores that have both an address and a result.
 pub fn Memory.paired(self) -> Size {
-  claim result == min(@addresses.history.size, @results.history.size) - @addresses.popped
+  claim result
+    == min(@address_queue.history.size, @result_queue.history.size) - @address_queue.popped
 
-  min(@addresses.size, @results.size)
+  min(@address_queue.size, @result_queue.size)
 }
 
 // Writes the oldest store's value to its address.
 pub fn Memory.finish_store(edit self) {
   proved require @paired() > 0
-  claim @addresses.popped == old @addresses.popped + 1
-  claim @addresses.history == old @addresses.history and @results.history == old @results.history
+  claim @address_queue.popped == old @address_queue.popped + 1
+  claim @address_queue.history == old @address_queue.history
+    and @result_queue.history == old @result_queue.history
   claim @traffic() == (old self).traffic()
 
   // The nth result goes to the nth address, or is added to what that word holds just now. No other
   // word changes.
-  spec store = (old @stores)[old @addresses.popped]
-  spec given = (old @given)[old @addresses.popped]
+  spec store = (old @stores)[old @address_queue.popped]
+  spec given = (old @results)[old @address_queue.popped]
   spec was = (old self).values()
   claim @values() == was.with_item_at(
     store.address,
     if store.adds_to is none { given } else { Int.wrap(was[store.address] + given) },
   )
 
-  address = @addresses.pop()
-  @words[address.word].value = @results.pop()
+  address = @address_queue.pop()
+  @words[address.word].value = @result_queue.pop()
 }
 
 pub fn Memory.values(self) -> List<Int> { @words.map(word => word.value) }

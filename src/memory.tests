@@ -21,7 +21,7 @@ test "results that come before their addresses are paired in order" {
   memory.finish_store()
   expect memory.values() == [0, 0, 7]
   memory.finish_store()
-  expect memory.values() == [8, 0, 7] and memory.paired() == 0 and memory.results.size == 1
+  expect memory.values() == [8, 0, 7] and memory.paired() == 0 and memory.result_queue.size == 1
 }
 
 test "a store adds to what its word holds when it finishes, whichever half came first" {

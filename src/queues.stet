@@ -51,8 +51,8 @@ pub type Queues {
   pub readonly writes: Ring<Due>,
   last_finish: Due = 0,
 }
-  claim @writes.size == @memory.paired() and @writes.depth() == @memory.addresses.depth()
-  claim @writes.popped == @memory.addresses.popped
+  claim @writes.size == @memory.paired() and @writes.depth() == @memory.address_queue.depth()
+  claim @writes.popped == @memory.address_queue.popped
   claim @operands.follows(@memory)
     and @indexes.follows(@memory)
     and @operands.delay == @indexes.delay
@@ -72,8 +72,8 @@ pub spec fn Queues.depths(self) -> Depths {
   Depths {
     operand: @operands.ring.depth(),
     index: @indexes.ring.depth(),
-    address: @memory.addresses.depth(),
-    result: @memory.results.depth(),
+    address: @memory.address_queue.depth(),
+    result: @memory.result_queue.depth(),
     reply: @replies.depth(),
   }
 }
@@ -227,7 +227,7 @@ pub inline fn Queues.store(edit self, address: Int, now: Cycle, adds: Bool = fal
   claim @delays_new_writes(old self, now)
 
   if not (0 <= address < @memory.size()) { return :bad_address }
-  if @memory.addresses.is_full() { return :address_full }
+  if @memory.address_queue.is_full() { return :address_full }
   @memory.queue_address(address, adds)
   if @memory.paired() > @writes.size {
     @operands.note_unawaited(proof_only(@memory.written[@memory.written.size - 1]))
@@ -244,7 +244,7 @@ pub inline fn Queues.put(edit self, value: Int, now: Cycle) -> Activity {
 
   claim @delays_new_writes(old self, now)
 
-  if @memory.results.is_full() { return :result_full }
+  if @memory.result_queue.is_full() { return :result_full }
   if @memory.queue_result(value) is some((address, written)) {
     start_write(edit @writes, edit @last_finish, @cache.request(address, now))
     @operands.deliver(@memory, @writes, written, now)

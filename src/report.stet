@@ -73,10 +73,10 @@ fn outcome(run: Machine, ending: Ending) -> Text {
 
 fn unpaired(run: Machine) -> Text {
   memory = run.queues.memory
-  if memory.addresses.is_empty() {
-    "no address for {memory.results.size.with_noun("result")}"
+  if memory.address_queue.is_empty() {
+    "no address for {memory.result_queue.size.with_noun("result")}"
   } else {
-    "no result for {memory.addresses.size.with_noun("address", "addresses")}"
+    "no result for {memory.address_queue.size.with_noun("address", "addresses")}"
   }
 }
 
@@ -159,8 +159,8 @@ fn queue_table(links: Queues) -> Text {
     ["Queue", "depth", "peak", "passed", "left"],
     queue_row(:operand, links.operands.ring),
     queue_row(:index, links.indexes.ring),
-    queue_row(:address, links.memory.addresses),
-    queue_row(:result, links.memory.results),
+    queue_row(:address, links.memory.address_queue),
+    queue_row(:result, links.memory.result_queue),
     queue_row(:reply, links.replies),
   ]
 
