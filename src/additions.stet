@@ -2,6 +2,7 @@
 
 import ./machine { Machine }
 import ./memory { Memory }
+import ./ring { Number, first_after }
 import ./traffic { Traffic }
 
 // After a finished run, a word that only `store_add` wrote holds its first value plus every result
@@ -14,7 +15,7 @@ pub proof fn keeps_every_addition(run: Machine, address: Int) {
   claim run.queues.memory.values()[address]
     == Int.wrap(queued.image[address] + added_to(queued, address, queued.stores.size))
 
-  latest = if queued.source(address) is :nth_store(n) { n + 1 } else { 0 }
+  latest: Number? = if queued.source(address) is :nth_store(n) { n } else { none }
   holds_total(run.queues.memory, queued, address, latest, queued.stores.size)
 }
 
@@ -31,20 +32,20 @@ pub spec fn added_to(queued: Traffic, address: Int, count: Int) -> Int {
   added_to(queued, address, count - 1) + if store.address == address { given } else { 0 }
 }
 
-// Of the first `count` stores, `latest` is the number of the last to this address, or 0 if none is.
-proof fn holds_total(words: Memory, queued: Traffic, address: Int, latest: Int, count: Int) {
+// Of the first `count` stores, `latest` is the last to this address, if any is.
+proof fn holds_total(words: Memory, queued: Traffic, address: Int, latest: Number?, count: Int) {
   require queued.stores == words.stores, queued.results == words.results
   require 0 <= address < words.image.size, is_only_added_to(queued, address)
-  require 0 <= latest <= count <= words.written.size
-  require latest == 0 or words.stores[latest - 1].address == address
-  require every n in latest..count { words.stores[n].address != address }
+  require first_after(latest) <= count <= words.written.size
+  require if latest is some(n) { words.stores[n].address == address }
+  require every n in first_after(latest)..count { words.stores[n].address != address }
   decreases count
-  claim (if latest == 0 { words.image[address] } else { words.written[latest - 1] })
+  claim (if latest is some(n) { words.written[n] } else { words.image[address] })
     == Int.wrap(words.image[address] + added_to(queued, address, count))
 
-  if latest < count {
+  if first_after(latest) < count {
     holds_total(words, queued, address, latest, count - 1)
-  } else if count > 0 and words.address_queue.history[count - 1].adds_to is some(earlier) {
-    holds_total(words, queued, address, earlier, count - 1)
+  } else if latest is some(n) and words.address_queue.history[n].effect is :adds(previous) {
+    holds_total(words, queued, address, previous, n)
   }
 }

@@ -43,7 +43,7 @@ fn Answer.of_store(value: Int, due: Due, added: Due?) -> Answer {
 inline fn added_at(from: Memory, writes: Ring<Due>, place: Size) -> Due? {
   proved require place < writes.size and writes.size == from.paired()
 
-  if from.address_queue.at(place).adds_to is none { none } else { writes.at(place) }
+  if from.address_queue.at(place).effect is :replaces { none } else { writes.at(place) }
 }
 
 pub type Loads {
@@ -230,25 +230,25 @@ fn Loads.forward(
   // If its result is already queued, the delay counts from the load.
   claim match @ring.history[old @sources.size].answer {
     :forwarded(_, arrives) => arrives == now + delay
-    :direct(_, arrives) =>
-      arrives > now + delay and arrives == added_at(from, writes, from.latest_store(address))
+    :direct(_, arrives) => arrives > now + delay
+      and arrives == added_at(from, writes, from.latest_store(address) - from.address_queue.popped)
     :awaited(word, _) => word == address
   }
 
   claim terminates
 
   @forwarded += 1
-  store = from.latest_store(address)
+  place = from.latest_store(address) - from.address_queue.popped
   @sources = proof_only(@sources + [from.source(address)])
-  if store < from.result_queue.size {
+  if place < from.result_queue.size {
     answer =
-      Answer.of_store(from.result_queue.at(store), now + delay, added_at(from, writes, store))
+      Answer.of_store(from.result_queue.at(place), now + delay, added_at(from, writes, place))
     @ring.push(Loaded { requested: now, answer })
     return
   }
 
   @early += 1
-  chain = store - from.result_queue.size
+  chain = place - from.result_queue.size
   reach_chain(edit @chains, chain)
   @ring.push(Loaded { requested: now, answer: :awaited(address, @chains.at(chain)) })
   @chains.set(chain, @ring.popped + @ring.size)

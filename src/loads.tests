@@ -13,9 +13,9 @@ fn Bench.load(edit self, address: Size, now: Cycle) -> Bool {
 }
 
 fn Bench.put(edit self, value: Int, now: Cycle) {
-  if @memory.queue_result(value) is some((_, written)) {
+  if @memory.queue_result(value) is some(write) {
     @writes.push(now + 10)
-    @loads.deliver(@memory, @writes, written, now)
+    @loads.deliver(@memory, @writes, write.value, now)
   }
 }
 
@@ -25,7 +25,7 @@ fn Bench.answers(self) -> List<Answer> {
 
 test "without forwarding, a load waits for its store" {
   var bench = Bench { loads: Loads.new(8, 3, none) }
-  bench.memory.queue_address(0)
+  _ = bench.memory.queue_address(0)
   bench.put(5, 0)
   expect not bench.load(0, 1) and bench.load(1, 2)
   expect bench.answers() == [:direct(11, 12)] and bench.loads.forwarded == 0
@@ -34,7 +34,7 @@ test "without forwarding, a load waits for its store" {
 test "a result that's already queued is forwarded at once, and not through the cache" {
   var bench = Bench {}
   for value in [5, 6] {
-    bench.memory.queue_address(0)
+    _ = bench.memory.queue_address(0)
     bench.put(value, 0)
   }
 
@@ -46,9 +46,9 @@ test "a result that's already queued is forwarded at once, and not through the c
 test "a result reaches just the loads that await it, wherever they are in the queue" {
   var bench = Bench {}
   bench.loads.send(99, 0)
-  for address in [0, 1] { bench.memory.queue_address(address) }
+  for address in [0, 1] { _ = bench.memory.queue_address(address) }
   for address in [1, 0, 1, 0] { expect bench.load(address, 1) }
-  bench.memory.queue_address(0)
+  _ = bench.memory.queue_address(0)
   expect bench.load(0, 2) and bench.loads.pop().answer == :direct(99, 0)
 
   bench.put(5, 20)
@@ -62,13 +62,13 @@ test "a result reaches just the loads that await it, wherever they are in the qu
 
 test "a load keeps its value after its store's slots have been used again" {
   var bench = Bench {}
-  bench.memory.queue_address(0)
+  _ = bench.memory.queue_address(0)
   expect bench.load(0, 0)
   for value in 1..10 {
     bench.put(value, value)
     bench.memory.finish_store()
     _ = bench.writes.pop()
-    bench.memory.queue_address(0)
+    _ = bench.memory.queue_address(0)
   }
 
   expect bench.answers() == [:forwarded(1, 4)]
@@ -76,7 +76,7 @@ test "a load keeps its value after its store's slots have been used again" {
 
 test "a total arrives when forwarding or adding is done, whichever is later" {
   var bench = Bench {}
-  bench.memory.queue_address(0, adds: true)
+  _ = bench.memory.queue_address(0, adds: true)
   expect bench.load(0, 0)
   bench.put(5, 0)
   for now in [6, 7, 8] { expect bench.load(0, now) }

@@ -1,18 +1,25 @@
 // The machine's words, and the two queues that meet to make a store. This module decides which
 // value a load gets, and whether it may have it yet. When a store finishes is up to its caller.
+//
+// A store is always named by its number. Stores count from 0, in the order that their addresses
+// were queued, so a store has the same number in both rings and in `Source.nth_store`.
 
 must only panic explicitly
 
-import ./ring { Depth, Ring }
+import ./ring { Depth, Number, Ring, first_after }
 import ./traffic { Source, Store, Traffic }
 
-// Stores are numbered from 1, in the order that their addresses were queued. Keeping the number of
-// a word's latest store beside its value lets a load check for one without searching the queue.
-type Word { value: Int, last_store: Int }
+// Keeping a word's latest store beside its value lets a load check for one without searching the
+// queue.
+type Word { value: Int, latest_store: Number? }
 
-// If the store adds, `adds_to` is the number of the store to this word before it, or 0 if there was
-// none.
-pub data Address { word: Size, adds_to: Int? }
+// `previous_store` is the store to this word before this one, if there was any.
+pub type Effect = replaces | adds(previous_store: Number?)
+
+pub data Address { word: Size, effect: Effect }
+
+// What a store will write, and where, now that it has both an address and a result.
+pub data Write { word: Size, value: Int }
 
 // A store keeps its slot in both queues until it has finished.
 pub type Memory {
@@ -39,16 +46,15 @@ pub type Memory {
   claim every n, address in @address_queue.history {
     address.word == @stores[n].address
       and address.word < @words.size
-      and n < @words[address.word].last_store
+      and @words[address.word].latest_store is some(latest)
+      and n <= latest
   }
   claim every address, word in @words {
-    if word.last_store == 0 {
-      word.value == @image[address]
-    } else {
-      0 < word.last_store <= @address_queue.history.size
-        and @stores[word.last_store - 1].address == address
-        and (word.last_store > @result_queue.popped
-          or word.value == @result_queue.history[word.last_store - 1])
+    match word.latest_store {
+      none => word.value == @image[address]
+      some(latest) => latest < @stores.size
+        and @stores[latest].address == address
+        and (latest >= @result_queue.popped or word.value == @result_queue.history[latest])
     }
   }
   claim @links_additions() and @has_summed()
@@ -57,23 +63,27 @@ pub type Memory {
 // what the store adds to, until it finishes too.
 spec fn Memory.links_additions(self) -> Bool {
   every n, address in @address_queue.history {
-    match address.adds_to {
-      none => @stores[n].adds_to is none
-      some(earlier) => is_previous(@stores, earlier, n)
+    match address.effect {
+      :replaces => @stores[n].adds_to is none
+      :adds(previous) => is_previous(@stores, previous, n)
         and @stores[n].adds_to is some(source)
         and source
-          == (if earlier == 0 { :known(@image[address.word]) } else { :nth_store(earlier - 1) })
-        and (not (earlier <= @result_queue.popped <= n)
+          == (if previous is some(store) {
+            :nth_store(store)
+          } else {
+            :known(@image[address.word])
+          })
+        and (not (first_after(previous) <= @result_queue.popped <= n)
           or source.value(@written) == @words[address.word].value)
     }
   }
 }
 
-// This is the number of the last store to the same word before the nth, or 0 if there's none.
-spec fn is_previous(stores: [Store], number: Int, n: Int) -> Bool {
-  0 <= number <= n < stores.size
-    and (number == 0 or stores[number - 1].address == stores[n].address)
-    and every between in number..n { stores[between].address != stores[n].address }
+// This is the last store to the same word before the nth, or none if there was no such store.
+spec fn is_previous(stores: [Store], previous: Number?, n: Int) -> Bool {
+  first_after(previous) <= n < stores.size
+    and (if previous is some(store) { stores[store].address == stores[n].address } else { true })
+    and every between in first_after(previous)..n { stores[between].address != stores[n].address }
 }
 
 spec fn Memory.has_summed(self) -> Bool {
@@ -90,8 +100,8 @@ pub fn Memory.new(image: [Int], address_depth: Depth, result_depth: Depth) -> Me
   claim result.address_queue.history.size == 0 and result.result_queue.history.size == 0
 
   Memory {
-    words: image.map(value => Word { value, last_store: 0 }),
-    address_queue: Ring.new(address_depth, Address { word: 0, adds_to: none }),
+    words: image.map(value => Word { value, latest_store: none }),
+    address_queue: Ring.new(address_depth, Address { word: 0, effect: :replaces }),
     result_queue: Ring.new(result_depth, 0),
     image: proof_only(image),
   }
@@ -129,17 +139,18 @@ pub fn Memory.load(self, address: Size) -> Int? {
   claim if result is not none { result == @source(address).value(@written) }
 
   word = @words[address]
-  if word.last_store > @address_queue.popped { none } else { word.value }
+  if word.latest_store is some(store) and not @has_finished(store) { none } else { word.value }
 }
 
-// Returns how many unfinished stores are ahead of the latest one to this address.
-pub fn Memory.latest_store(self, address: Size) -> Size {
+fn Memory.has_finished(self, store: Number) -> Bool { store < @address_queue.popped }
+
+// Returns the unfinished store that a load of this address is behind.
+pub fn Memory.latest_store(self, address: Size) -> Number {
   proved require address < @size() and @load(address) is none
-  claim result < @address_queue.size and is_last(@stores, @address_queue.popped + result, address)
+  claim @address_queue.popped <= result < @stores.size and is_last(@stores, result, address)
+  claim @source(address) == :nth_store(result)
 
-  claim @source(address) == :nth_store(@address_queue.popped + result)
-
-  @words[address].last_store - 1 - @address_queue.popped
+  @words[address].latest_store else never
 }
 
 spec fn is_last(stores: [Store], n: Int, address: Int) -> Bool {
@@ -147,42 +158,45 @@ spec fn is_last(stores: [Store], n: Int, address: Int) -> Bool {
     and every later in n + 1..stores.size { stores[later].address != address }
 }
 
-pub fn Memory.queue_address(edit self, address: Size, adds: Bool = false) {
+// If a result was waiting for this address, that pairs a store, and this returns its write.
+pub fn Memory.queue_address(edit self, address: Size, adds: Bool = false) -> Write? {
   proved require address < @size() and not @address_queue.is_full()
   claim @traffic() == (old self).traffic().with_store(address, adds)
   claim @result_queue.popped == old @result_queue.popped
     and @result_queue.depth() == (old @result_queue).depth()
+  claim @has_just_paired(result, old @written)
 
   spec after = @traffic().with_store(address, adds)
-  queued = Address { word: address, adds_to: if adds { @words[address].last_store } else { none } }
-  place = @address_queue.size
-  if adds and place < @result_queue.size {
-    @result_queue.set(place, @outcome(queued, @result_queue.at(place)))
+  (store, place) = (@address_queue.pushed(), @address_queue.size)
+  effect: Effect = if adds { :adds(@words[address].latest_store) } else { :replaces }
+  queued = Address { word: address, effect }
+  var write: Write? = none
+  if place < @result_queue.size {
+    paired = @next_write(queued, @result_queue.at(place))
+    if adds { @result_queue.set(place, paired.value) }
+    write = paired
   }
 
   @address_queue.push(queued)
-  @words[address].last_store = @address_queue.popped + @address_queue.size
+  @words[address].latest_store = store
   @stores = proof_only(after.stores)
   @written = proof_only(after.written)
+  write
 }
 
-// If the result has an address waiting for it, this returns that and the value to be written there.
-pub fn Memory.queue_result(edit self, value: Int) -> (Size, Int)? {
+// If an address was waiting for this result, that pairs a store, and this returns its write.
+pub fn Memory.queue_result(edit self, value: Int) -> Write? {
   proved require not @result_queue.is_full()
   claim @traffic() == (old self).traffic().with_result(value)
   claim @address_queue == old @address_queue
-  claim match result {
-    some((_, written)) => @written == old @written + [written]
-    none => @written == old @written
-  }
+  claim @has_just_paired(result, old @written)
 
   spec after = @traffic().with_result(value)
-  var write: (Size, Int)? = none
+  var write: Write? = none
   if @result_queue.size < @address_queue.size {
-    address = @address_queue.at(@result_queue.size)
-    written = @outcome(address, value)
-    @result_queue.push(written)
-    write = (address.word, written)
+    paired = @next_write(@address_queue.at(@result_queue.size), value)
+    @result_queue.push(paired.value)
+    write = paired
   } else {
     @result_queue.push(value)
   }
@@ -192,16 +206,24 @@ pub fn Memory.queue_result(edit self, value: Int) -> (Size, Int)? {
   write
 }
 
-// What the next store to be paired will write, if it has this address and this result.
-inline fn Memory.outcome(self, address: Address, given: Int) -> Int {
-  proved require address.word < @size() and (address.adds_to else 0) <= @written.size
+// Since `written` was `before`, just the store that has this write was paired, or else none was.
+pub spec fn Memory.has_just_paired(self, write: Write?, before: [Int]) -> Bool {
+  Write { word, value } = write else return @written == before
+  @written == before + [value] and @stores.get(before.size)?.address == word
+}
 
-  earlier = address.adds_to else return given
-  if earlier > @result_queue.popped {
-    @result_queue.at(earlier - 1 - @result_queue.popped) +% given
-  } else {
-    @words[address.word].value +% given
+// The write of the next store to be paired, if it has this address and this result.
+inline fn Memory.next_write(self, address: Address, given: Int) -> Write {
+  proved require address.word < @size()
+  proved require if address.effect is :adds(some(previous)) { previous < @written.size }
+
+  value = match address.effect {
+    :replaces => given
+    :adds(some(previous)) if not @has_finished(previous) => @result_queue.nth(previous) +% given
+    :adds(_) => @words[address.word].value +% given
   }
+
+  Write { word: address.word, value }
 }
 
 // The number of unfinished stores that have both an address and a result.

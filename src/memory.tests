@@ -1,10 +1,13 @@
 test "a load waits for every unfinished store to its address, and for no other" {
   var memory = Memory.new([10, 20], 4, 4)
-  memory.queue_address(0)
-  memory.queue_address(0)
+  _ = memory.queue_address(0)
+  _ = memory.queue_address(0)
   expect memory.load(0) is none and memory.load(1) == 20
 
-  expect memory.queue_result(11) == (0, 11) and memory.queue_result(12) == (0, 12)
+  for value in [11, 12] {
+    expect memory.queue_result(value) == Write { word: 0, value }
+  }
+
   expect memory.load(0) is none
   memory.finish_store()
   expect memory.load(0) is none
@@ -16,7 +19,8 @@ test "results that come before their addresses are paired in order" {
   var memory = Memory.new([0, 0, 0], 2, 3)
   for value in [7, 8, 9] { expect memory.queue_result(value) is none }
   expect memory.paired() == 0
-  for address in [2, 0] { memory.queue_address(address) }
+  expect memory.queue_address(2) == Write { word: 2, value: 7 }
+  expect memory.queue_address(0) == Write { word: 0, value: 8 }
   expect memory.paired() == 2
   memory.finish_store()
   expect memory.values() == [0, 0, 7]
@@ -30,7 +34,7 @@ test "a store adds to what its word holds when it finishes, whichever half came 
   results = [5, 1, 7, 30, 2]
   for value in results[..early] { _ = memory.queue_result(value) }
   for (address, adds) in [(0, true), (1, true), (0, true), (0, false), (0, true)] {
-    memory.queue_address(address, adds)
+    _ = memory.queue_address(address, adds)
   }
 
   for value in results[early..] { _ = memory.queue_result(value) }
@@ -44,11 +48,11 @@ test "a store adds to what its word holds when it finishes, whichever half came 
 
 test "a store adds to one that finished while it had no result, and wraps" {
   var memory = Memory.new([0], 2, 2)
-  memory.queue_address(0)
-  memory.queue_address(0, adds: true)
+  _ = memory.queue_address(0)
+  _ = memory.queue_address(0, adds: true)
   _ = memory.queue_result(Int.max_value())
   memory.finish_store()
-  expect memory.queue_result(1) == (0, Int.min_value())
+  expect memory.queue_result(1) == Write { word: 0, value: Int.min_value() }
   memory.finish_store()
   expect memory.load(0) == Int.min_value()
 }

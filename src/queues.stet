@@ -228,11 +228,10 @@ pub inline fn Queues.store(edit self, address: Int, now: Cycle, adds: Bool = fal
 
   if not (0 <= address < @memory.size()) { return :bad_address }
   if @memory.address_queue.is_full() { return :address_full }
-  @memory.queue_address(address, adds)
-  if @memory.paired() > @writes.size {
-    @operands.note_unawaited(proof_only(@memory.written[@memory.written.size - 1]))
-    @indexes.note_unawaited(proof_only(@memory.written[@memory.written.size - 1]))
-    start_write(edit @writes, edit @last_finish, @cache.request(address, now))
+  if @memory.queue_address(address, adds) is some(write) {
+    @operands.note_unawaited(proof_only(write.value))
+    @indexes.note_unawaited(proof_only(write.value))
+    start_write(edit @writes, edit @last_finish, @cache.request(write.word, now))
   }
 
   :working
@@ -245,10 +244,10 @@ pub inline fn Queues.put(edit self, value: Int, now: Cycle) -> Activity {
   claim @delays_new_writes(old self, now)
 
   if @memory.result_queue.is_full() { return :result_full }
-  if @memory.queue_result(value) is some((address, written)) {
-    start_write(edit @writes, edit @last_finish, @cache.request(address, now))
-    @operands.deliver(@memory, @writes, written, now)
-    @indexes.deliver(@memory, @writes, written, now)
+  if @memory.queue_result(value) is some(write) {
+    start_write(edit @writes, edit @last_finish, @cache.request(write.word, now))
+    @operands.deliver(@memory, @writes, write.value, now)
+    @indexes.deliver(@memory, @writes, write.value, now)
   }
 
   :working

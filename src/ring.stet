@@ -1,10 +1,14 @@
 // A bounded queue, in a ring of slots that's allocated once.
+//
+// An item's *place* is how many others are ahead of it in the queue. Its *number* is how many were
+// ever pushed before it, so that counts from 0 and never changes.
 
 must only panic explicitly
 
 pub const max_depth = 1 << 16
 
 pub type Depth = Int where 1 <= it <= max_depth
+pub type Number = Int where it >= 0
 type Count = Int where 0 <= it <= max_depth
 
 pub type Ring<T: Plain> {
@@ -26,6 +30,11 @@ pub type Ring<T: Plain> {
 
 spec fn wrapped(slot: Int, depth: Int) -> Int {
   if slot < depth { slot } else { slot - depth }
+}
+
+// The number that follows this one, or the very first if it's none.
+pub spec fn first_after(number: Number?) -> Int {
+  if number is some(n) { n + 1 } else { 0 }
 }
 
 // `blank` fills the slots that are unused, and is never read.
@@ -62,6 +71,21 @@ pub fn Ring.at(self, place: Size) -> T {
   claim result == @history[@popped + place]
 
   @slots[@slot(place)]
+}
+
+// How many items were ever pushed, which is the number that the next will have.
+pub fn Ring.pushed(self) -> Number {
+  claim result == @history.size
+
+  @popped + @size
+}
+
+// Returns the item that has this number.
+pub fn Ring.nth(self, number: Number) -> T {
+  proved require @popped <= number < @history.size
+  claim result == @history[number]
+
+  @at(number - @popped)
 }
 
 pub fn Ring.push(edit self, item: T) {
