@@ -1,8 +1,7 @@
 // The proof that no addition is lost or made twice.
 
 import ./machine { Machine }
-import ./memory { Memory }
-import ./ring { Number, first_after }
+import ./memory { Memory, no_store }
 import ./traffic { Traffic }
 
 // After a finished run, a word that only `store_add` wrote holds its first value plus every result
@@ -15,7 +14,7 @@ pub proof fn keeps_every_addition(run: Machine, address: Int) {
   claim run.queues.memory.values()[address]
     == Int.wrap(queued.image[address] + added_to(queued, address, queued.stores.size))
 
-  latest: Number? = if queued.source(address) is :nth_store(n) { n } else { none }
+  latest = if queued.source(address) is :nth_store(n) { n } else { no_store }
   holds_total(run.queues.memory, queued, address, latest, queued.stores.size)
 }
 
@@ -32,20 +31,21 @@ pub spec fn added_to(queued: Traffic, address: Int, count: Int) -> Int {
   added_to(queued, address, count - 1) + if store.address == address { given } else { 0 }
 }
 
-// Of the first `count` stores, `latest` is the last to this address, if any is.
-proof fn holds_total(words: Memory, queued: Traffic, address: Int, latest: Number?, count: Int) {
+// Of the first `count` stores, `latest` is the last to this address.
+proof fn holds_total(words: Memory, queued: Traffic, address: Int, latest: Int, count: Int) {
   require queued.stores == words.stores, queued.results == words.results
   require 0 <= address < words.image.size, is_only_added_to(queued, address)
-  require first_after(latest) <= count <= words.written.size
-  require if latest is some(n) { words.stores[n].address == address }
-  require every n in first_after(latest)..count { words.stores[n].address != address }
+  require no_store <= latest < count <= words.written.size
+  require latest == no_store or words.stores[latest].address == address
+  require every n in latest + 1..count { words.stores[n].address != address }
   decreases count
-  claim (if latest is some(n) { words.written[n] } else { words.image[address] })
+  claim (if latest == no_store { words.image[address] } else { words.written[latest] })
     == Int.wrap(words.image[address] + added_to(queued, address, count))
 
-  if first_after(latest) < count {
-    holds_total(words, queued, address, latest, count - 1)
-  } else if latest is some(n) and words.address_queue.history[n].effect is :adds(previous) {
-    holds_total(words, queued, address, previous, n)
+  last = count - 1
+  if latest < last {
+    holds_total(words, queued, address, latest, last)
+  } else if count > 0 and words.address_queue.history[last].effect is :adds(previous) {
+    holds_total(words, queued, address, previous, last)
   }
 }

@@ -6,15 +6,19 @@
 
 must only panic explicitly
 
-import ./ring { Depth, Number, Ring, first_after }
+import ./ring { Depth, Ring }
 import ./traffic { Source, Store, Traffic }
+
+// This stands for the store to a word that has had none. It's before every real store, so it has
+// always finished. An optional would make every word larger, and the run slower.
+pub const no_store = -1
 
 // Keeping a word's latest store beside its value lets a load check for one without searching the
 // queue.
-type Word { value: Int, latest_store: Number? }
+type Word { value: Int, latest_store: Int }
 
-// `previous_store` is the store to this word before this one, if there was any.
-pub type Effect = replaces | adds(previous_store: Number?)
+// `previous_store` is the store to this word before this one.
+pub type Effect = replaces | adds(previous_store: Int)
 
 pub data Address { word: Size, effect: Effect }
 
@@ -46,15 +50,16 @@ pub type Memory {
   claim every n, address in @address_queue.history {
     address.word == @stores[n].address
       and address.word < @words.size
-      and @words[address.word].latest_store is some(latest)
-      and n <= latest
+      and n <= @words[address.word].latest_store
   }
   claim every address, word in @words {
-    match word.latest_store {
-      none => word.value == @image[address]
-      some(latest) => latest < @stores.size
-        and @stores[latest].address == address
-        and (latest >= @result_queue.popped or word.value == @result_queue.history[latest])
+    if word.latest_store == no_store {
+      word.value == @image[address]
+    } else {
+      0 <= word.latest_store < @stores.size
+        and @stores[word.latest_store].address == address
+        and (word.latest_store >= @result_queue.popped
+          or word.value == @result_queue.history[word.latest_store])
     }
   }
   claim @links_additions() and @has_summed()
@@ -68,22 +73,22 @@ spec fn Memory.links_additions(self) -> Bool {
       :adds(previous) => is_previous(@stores, previous, n)
         and @stores[n].adds_to is some(source)
         and source
-          == (if previous is some(store) {
-            :nth_store(store)
-          } else {
+          == (if previous == no_store {
             :known(@image[address.word])
+          } else {
+            :nth_store(previous)
           })
-        and (not (first_after(previous) <= @result_queue.popped <= n)
+        and (not (previous < @result_queue.popped <= n)
           or source.value(@written) == @words[address.word].value)
     }
   }
 }
 
-// This is the last store to the same word before the nth, or none if there was no such store.
-spec fn is_previous(stores: [Store], previous: Number?, n: Int) -> Bool {
-  first_after(previous) <= n < stores.size
-    and (if previous is some(store) { stores[store].address == stores[n].address } else { true })
-    and every between in first_after(previous)..n { stores[between].address != stores[n].address }
+// This is the last store to the same word before the nth.
+spec fn is_previous(stores: [Store], previous: Int, n: Int) -> Bool {
+  no_store <= previous < n < stores.size
+    and (previous == no_store or stores[previous].address == stores[n].address)
+    and every between in previous + 1..n { stores[between].address != stores[n].address }
 }
 
 spec fn Memory.has_summed(self) -> Bool {
@@ -100,7 +105,7 @@ pub fn Memory.new(image: [Int], address_depth: Depth, result_depth: Depth) -> Me
   claim result.address_queue.history.size == 0 and result.result_queue.history.size == 0
 
   Memory {
-    words: image.map(value => Word { value, latest_store: none }),
+    words: image.map(value => Word { value, latest_store: no_store }),
     address_queue: Ring.new(address_depth, Address { word: 0, effect: :replaces }),
     result_queue: Ring.new(result_depth, 0),
     image: proof_only(image),
@@ -139,18 +144,18 @@ pub fn Memory.load(self, address: Size) -> Int? {
   claim if result is not none { result == @source(address).value(@written) }
 
   word = @words[address]
-  if word.latest_store is some(store) and not @has_finished(store) { none } else { word.value }
+  if @has_finished(word.latest_store) { word.value } else { none }
 }
 
-fn Memory.has_finished(self, store: Number) -> Bool { store < @address_queue.popped }
+fn Memory.has_finished(self, store: Int) -> Bool { store < @address_queue.popped }
 
 // Returns the unfinished store that a load of this address is behind.
-pub fn Memory.latest_store(self, address: Size) -> Number {
+pub fn Memory.latest_store(self, address: Size) -> Int {
   proved require address < @size() and @load(address) is none
   claim @address_queue.popped <= result < @stores.size and is_last(@stores, result, address)
   claim @source(address) == :nth_store(result)
 
-  @words[address].latest_store else never
+  @words[address].latest_store
 }
 
 spec fn is_last(stores: [Store], n: Int, address: Int) -> Bool {
@@ -159,7 +164,7 @@ spec fn is_last(stores: [Store], n: Int, address: Int) -> Bool {
 }
 
 // If a result was waiting for this address, that pairs a store, and this returns its write.
-pub fn Memory.queue_address(edit self, address: Size, adds: Bool = false) -> Write? {
+pub inline fn Memory.queue_address(edit self, address: Size, adds: Bool = false) -> Write? {
   proved require address < @size() and not @address_queue.is_full()
   claim @traffic() == (old self).traffic().with_store(address, adds)
   claim @result_queue.popped == old @result_queue.popped
@@ -185,7 +190,7 @@ pub fn Memory.queue_address(edit self, address: Size, adds: Bool = false) -> Wri
 }
 
 // If an address was waiting for this result, that pairs a store, and this returns its write.
-pub fn Memory.queue_result(edit self, value: Int) -> Write? {
+pub inline fn Memory.queue_result(edit self, value: Int) -> Write? {
   proved require not @result_queue.is_full()
   claim @traffic() == (old self).traffic().with_result(value)
   claim @address_queue == old @address_queue
@@ -215,11 +220,11 @@ pub spec fn Memory.has_just_paired(self, write: Write?, before: [Int]) -> Bool {
 // The write of the next store to be paired, if it has this address and this result.
 inline fn Memory.next_write(self, address: Address, given: Int) -> Write {
   proved require address.word < @size()
-  proved require if address.effect is :adds(some(previous)) { previous < @written.size }
+  proved require if address.effect is :adds(previous) { previous < @written.size }
 
   value = match address.effect {
     :replaces => given
-    :adds(some(previous)) if not @has_finished(previous) => @result_queue.nth(previous) +% given
+    :adds(previous) if not @has_finished(previous) => @result_queue.nth(previous) +% given
     :adds(_) => @words[address.word].value +% given
   }
 

@@ -8,7 +8,6 @@ must only panic explicitly
 pub const max_depth = 1 << 16
 
 pub type Depth = Int where 1 <= it <= max_depth
-pub type Number = Int where it >= 0
 type Count = Int where 0 <= it <= max_depth
 
 pub type Ring<T: Plain> {
@@ -30,11 +29,6 @@ pub type Ring<T: Plain> {
 
 spec fn wrapped(slot: Int, depth: Int) -> Int {
   if slot < depth { slot } else { slot - depth }
-}
-
-// The number that follows this one, or the very first if it's none.
-pub spec fn first_after(number: Number?) -> Int {
-  if number is some(n) { n + 1 } else { 0 }
 }
 
 // `blank` fills the slots that are unused, and is never read.
@@ -74,14 +68,14 @@ pub fn Ring.at(self, place: Size) -> T {
 }
 
 // How many items were ever pushed, which is the number that the next will have.
-pub fn Ring.pushed(self) -> Number {
+pub fn Ring.pushed(self) -> Int {
   claim result == @history.size
 
   @popped + @size
 }
 
 // Returns the item that has this number.
-pub fn Ring.nth(self, number: Number) -> T {
+pub fn Ring.nth(self, number: Int) -> T {
   proved require @popped <= number < @history.size
   claim result == @history[number]
 
