@@ -3,7 +3,9 @@
 
 must only panic explicitly
 
+import ./answers { Answer, Loaded }
 import ./cache { Cache, Cycle, Due, Latency }
+import ./forwarding { Found, Offer, is_forwarded }
 import ./memory { Memory }
 import ./ring { Depth, Ring }
 import ./traffic { Channel, Source }
@@ -11,41 +13,6 @@ import ./traffic { Channel, Source }
 // Loads are numbered from 1, in the order that they were queued. Those that await one result form a
 // chain, so that the result can reach them without a search of the queue. `earlier` is the number
 // of the next load in that chain, or 0 at its end.
-pub type Answer =
-  | direct(value: Int, arrives: Due)  // It was sent, or memory decides when it arrives.
-  | forwarded(value: Int, arrives: Due)
-  | awaited(word: Size, earlier: Int)  // The store has no result yet.
-
-pub data Loaded { requested: Cycle, answer: Answer }
-  where answer.arrives() is none or answer.arrives() is some(due) and requested <= due
-
-// It's none until the result is queued.
-pub fn Answer.arrives(self) -> Due? {
-  claim (result is none) == (@value() is none)
-
-  match self {
-    :direct(_, due) | :forwarded(_, due) => due
-    :awaited(_, _) => none
-  }
-}
-
-// The answer to a forwarded load, which forwarding alone would deliver at `due`. If its store adds,
-// `added` is when that finishes. A total that has to wait for that is memory's answer.
-fn Answer.of_store(value: Int, due: Due, added: Due?) -> Answer {
-  if added is some(finish) and finish > due {
-    :direct(value, finish)
-  } else {
-    :forwarded(value, due)
-  }
-}
-
-// When the paired store that has `place` others ahead of it finishes, or none if it doesn't add.
-inline fn added_at(from: Memory, writes: Ring<Due>, place: Size) -> Due? {
-  proved require place < writes.size and writes.size == from.paired()
-
-  if from.address_queue.at(place).effect is :replaces { none } else { writes.at(place) }
-}
-
 pub type Loads {
   pub readonly ring: Ring<Loaded>,
 
@@ -77,13 +44,6 @@ pub spec fn Loads.channel(self) -> Channel { Channel { sent: @sources, taken: @r
 
 // Its own depth, and that of the address queue.
 pub spec fn Loads.depths(self) -> (Int, Int) { (@ring.depth(), @chains.depth()) }
-
-pub spec fn Answer.value(self) -> Int? {
-  match self {
-    :direct(value, _) | :forwarded(value, _) => value
-    :awaited(_, _) => none
-  }
-}
 
 // Each chain has all the loads that await its result, and no others.
 spec fn Loads.is_chained(self) -> Bool {
@@ -118,7 +78,7 @@ pub fn Loads.new(depth: Depth, address_depth: Depth, delay: Latency?) -> Loads {
   claim result.delay == delay and result.depths() == (depth, address_depth)
 
   Loads {
-    ring: Ring.new(depth, Loaded { requested: 0, answer: :direct(0, 0) }),
+    ring: Ring.new(depth, Loaded { requested: 0, answer: :scheduled(0, 0, :memory) }),
     delay,
     chains: Ring.new(address_depth, 0),
   }
@@ -128,45 +88,51 @@ pub inline fn Loads.send(edit self, value: Int, now: Cycle) {
   require @ring.size < @ring.depth()
   claim @channel() == (old self).channel().with_sent(:known(value)) and @written == old @written
 
-  @ring.push(Loaded { requested: now, answer: :direct(value, now) })
+  @ring.push(Loaded { requested: now, answer: :scheduled(value, now, :memory) })
   @sources = proof_only(@sources + [:known(value)])
 }
 
-// Returns false, and changes nothing, if the load has to wait for a store to finish. `writes` says
-// when each paired store will.
+// Queues a load that found this at its address.
 pub inline fn Loads.load(
   edit self,
-  from: Memory,
-  writes: Ring<Due>,
+  found: Found,
   edit through: Cache,
   address: Size,
   now: Cycle,
-) -> Bool {
+  source: ProofOnly<Source>,
+) {
   require @ring.size < @ring.depth()
-  proved require address < from.size() and @follows(from) and writes.size == from.paired()
-  claim result == (@delay is not none or from.load(address) is not none)
-  claim if result {
-    @channel() == (old self).channel().with_sent(from.source(address))
-  } else {
-    self == old self
-  }
-
-  claim @written == old @written
-  claim if result { queued_word(old self, self, from, address) }
+  proved require found.is_from(source, @written)
+  proved require if found is :unpaired(ahead) { ahead < @depths().1 }
+  proved require @delay is not none or found is :in_memory(_)
+  claim @channel() == (old self).channel().with_sent(source) and @written == old @written
+  claim found.is_answered_by(@ring.history[old @sources.size].answer, address, now, @delay)
 
   // A load that's forwarded doesn't touch the cache.
-  claim if from.load(address) is none { through == old through }
+  claim if found is not :in_memory(_) { through == old through }
   claim through.least_latency() == (old through).least_latency()
+  claim terminates
 
-  if from.load(address) is some(value) {
-    @ring.push(Loaded { requested: now, answer: :direct(value, through.request(address, now)) })
-    @sources = proof_only(@sources + [from.source(address)])
-    return true
+  match found {
+    :in_memory(value) => {
+      answer = Answer.scheduled(value, through.request(address, now), :memory)
+      @ring.push(Loaded { requested: now, answer })
+    }
+    :paired(offer) => {
+      delay = @delay else never
+      @forwarded += 1
+      @ring.push(Loaded { requested: now, answer: offer.answer(now + delay) })
+    }
+    :unpaired(ahead) => {
+      @forwarded += 1
+      @early += 1
+      reach_chain(edit @chains, ahead)
+      @ring.push(Loaded { requested: now, answer: :awaited(address, @chains.at(ahead)) })
+      @chains.set(ahead, @ring.pushed())
+    }
   }
 
-  delay = @delay else return false
-  @forward(from, writes, address, now, delay)
-  true
+  @sources = proof_only(@sources + [source])
 }
 
 // It has been told of each of this memory's paired stores, and has a chain for each that can wait.
@@ -176,82 +142,19 @@ pub spec fn Loads.follows(self, memory: Memory) -> Bool {
     and @written.size + @chains.size <= memory.stores.size
 }
 
-// No total is due before its `store_add` is, if that's unfinished.
-pub spec fn Loads.waits_for_adding(self, memory: Memory, writes: Ring<Due>) -> Bool {
-  every n in 0..@sources.size {
-    if @sources[n] is :nth_store(store)
-        and memory.is_addition(store)
-        and store >= writes.popped
-        and @ring.history[n].answer.arrives() is some(arrives) {
-      store < writes.history.size and writes.history[store] <= arrives
-    }
-  }
-}
-
-// Each value that has arrived by now, if it's a `store_add`'s total, is from one that has finished.
-pub spec fn Loads.has_no_early_total(self, memory: Memory, now: Cycle) -> Bool {
-  every n in 0..@sources.size {
-    if @sources[n] is :nth_store(store)
-        and memory.is_addition(store)
-        and @ring.history[n].answer.arrives() is some(arrives)
-        and arrives <= now {
-      store < memory.address_queue.popped
-    }
-  }
-}
-
-// One value was added to the queue. If memory answers it, it's one that memory allows a load to
-// have, or else a total that's forwarded.
+// One value was added to the queue. If memory allows a load to have its word, it's that. Otherwise
+// it's forwarded, and then only a total waits for memory.
 pub spec fn queued_word(before: Loads, after: Loads, from: Memory, address: Int) -> Bool {
-  0 <= address < from.size()
-    and after.ring.history.size == before.ring.history.size + 1
-    and match after.ring.history[before.ring.history.size].answer {
-      :direct(value, _) if from.load(address) is some(held) => value == held
-      :direct(_, _) =>
-        before.delay is not none and from.source(address) is :nth_store(n) and from.is_addition(n)
-      else => before.delay is not none and from.load(address) is none
-    }
-}
-
-fn Loads.forward(
-  edit self,
-  from: Memory,
-  writes: Ring<Due>,
-  address: Size,
-  now: Cycle,
-  delay: Latency,
-) {
-  require @ring.size < @ring.depth()
-  proved require address < from.size() and from.load(address) is none
-  proved require @follows(from) and writes.size == from.paired() and @delay == delay
-  claim @channel() == (old self).channel().with_sent(from.source(address))
-  claim @written == old @written
-
-  // If its result is already queued, the delay counts from the load.
-  claim match @ring.history[old @sources.size].answer {
-    :forwarded(_, arrives) => arrives == now + delay
-    :direct(_, arrives) => arrives > now + delay
-      and arrives == added_at(from, writes, from.latest_store(address) - from.address_queue.popped)
-    :awaited(word, _) => word == address
+  if not (0 <= address < from.size() and after.ring.history.size == before.ring.history.size + 1) {
+    return false
   }
 
-  claim terminates
-
-  @forwarded += 1
-  place = from.latest_store(address) - from.address_queue.popped
-  @sources = proof_only(@sources + [from.source(address)])
-  if place < from.result_queue.size {
-    answer =
-      Answer.of_store(from.result_queue.at(place), now + delay, added_at(from, writes, place))
-    @ring.push(Loaded { requested: now, answer })
-    return
+  answer = after.ring.history[before.ring.history.size].answer
+  match from.load(address) {
+    some(held) => answer is :scheduled(value, _, :memory) and value == held
+    none => before.delay is not none
+      and (answer is not :scheduled(_, _, :memory) or from.is_addition(from.latest_store(address)))
   }
-
-  @early += 1
-  chain = place - from.result_queue.size
-  reach_chain(edit @chains, chain)
-  @ring.push(Loaded { requested: now, answer: :awaited(address, @chains.at(chain)) })
-  @chains.set(chain, @ring.popped + @ring.size)
 }
 
 // Adds empty chains, until there's one in this place.
@@ -266,27 +169,15 @@ fn reach_chain(edit chains: Ring<Int>, place: Size) {
 }
 
 // Copies the value of a store that has just been paired to each load that awaits it.
-pub inline fn Loads.deliver(edit self, from: Memory, writes: Ring<Due>, value: Int, now: Cycle) {
-  proved require writes.size > 0 and writes.size == from.paired()
-  claim @written == old @written + [value] and @channel() == (old self).channel()
-
-  // The delay counts from the later of the load and the result, and no other load changes.
-  spec added = added_at(from, writes, writes.size - 1)
-  claim every n in 0..@sources.size {
-    if @sources[n] == :nth_store(old @written.size) {
-      @delay is some(delay)
-        and is_answered(@ring.history[n], (old @ring).history[n], value, added, now, delay)
-    } else {
-      @ring.history[n] == (old @ring).history[n]
-    }
-  }
+pub inline fn Loads.deliver(edit self, offer: Offer, now: Cycle) {
+  claim @written == old @written + [offer.value] and @channel() == (old self).channel()
+  claim @has_delivered(old self, offer, now)
 
   if @delay is some(delay) and not @chains.is_empty() {
     answer_chain(
       edit @ring,
       @chains.pop(),
-      value,
-      added_at(from, writes, writes.size - 1),
+      offer,
       now,
       delay,
       @sources,
@@ -294,7 +185,19 @@ pub inline fn Loads.deliver(edit self, from: Memory, writes: Ring<Due>, value: I
     )
   }
 
-  @written = proof_only(@written + [value])
+  @written = proof_only(@written + [offer.value])
+}
+
+// Each load that awaited the next result has been answered, and no other has changed.
+pub spec fn Loads.has_delivered(self, before: Loads, offer: Offer, now: Cycle) -> Bool {
+  @sources == before.sources and every n in 0..@sources.size {
+    if @sources[n] == :nth_store(before.written.size) {
+      @delay is some(delay)
+        and is_answered(@ring.history[n], before.ring.history[n], offer, now, delay)
+    } else {
+      @ring.history[n] == before.ring.history[n]
+    }
+  }
 }
 
 // No load can await a store whose result came before its address, so only the claims are told.
@@ -305,27 +208,15 @@ pub inline fn Loads.note_unawaited(edit self, value: ProofOnly<Int>) {
   @written = proof_only(@written + [value])
 }
 
-spec fn is_answered(
-  load: Loaded,
-  was: Loaded,
-  value: Int,
-  added: Due?,
-  now: Int,
-  delay: Int,
-) -> Bool {
-  due = max(was.requested, now) + delay
-  load.requested == was.requested and load.answer.value() == value and match load.answer {
-    :forwarded(_, arrives) => arrives == due and (added else due) <= due
-    :direct(_, arrives) => arrives == added and arrives > due
-    else => false
-  }
+spec fn is_answered(load: Loaded, was: Loaded, offer: Offer, now: Int, delay: Int) -> Bool {
+  load.requested == was.requested
+    and is_forwarded(load.answer, offer, max(was.requested, now) + delay)
 }
 
 fn answer_chain(
   edit loads: Ring<Loaded>,
   newest: Int,
-  value: Int,
-  added: Due?,
+  offer: Offer,
   now: Cycle,
   delay: Latency,
   sources: ProofOnly<List<Source>>,
@@ -346,7 +237,7 @@ fn answer_chain(
     and loads.depth() == (old loads).depth()
   claim every n in 0..sources.size {
     if sources[n] == source {
-      is_answered(loads.history[n], (old loads).history[n], value, added, now, delay)
+      is_answered(loads.history[n], (old loads).history[n], offer, now, delay)
     } else {
       loads.history[n] == (old loads).history[n]
     }
@@ -359,7 +250,7 @@ fn answer_chain(
     invariant 0 <= number <= sources.size and (number == 0 or sources[number - 1] == source)
     invariant every n in 0..sources.size {
       if n >= number and sources[n] == source {
-        is_answered(loads.history[n], (old loads).history[n], value, added, now, delay)
+        is_answered(loads.history[n], (old loads).history[n], offer, now, delay)
       } else {
         loads.history[n] == (old loads).history[n]
       }
@@ -371,7 +262,7 @@ fn answer_chain(
     Loaded { requested, answer } = loads.at(place)
     :awaited(_, earlier) = answer else never
     due = max(requested, now) + delay
-    loads.set(place, Loaded { requested, answer: Answer.of_store(value, due, added) })
+    loads.set(place, Loaded { requested, answer: offer.answer(due) })
     number = earlier
   }
 }

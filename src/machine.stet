@@ -56,8 +56,8 @@ pub type Machine {
   claim @queues.is_settled(@now) and @queues.finished_none_early(@now)
 
   // No load's value arrives before the `store_add` whose total it gets has finished.
-  claim @queues.operands.has_no_early_total(@queues.memory, @now)
-  claim @queues.indexes.has_no_early_total(@queues.memory, @now)
+  claim @queues.has_no_early_total(@queues.operands, @now)
+  claim @queues.has_no_early_total(@queues.indexes, @now)
 
   // No queue's depth ever changes, and nor does forwarding.
   claim every method { @queues.depths() == (old @queues).depths() }

@@ -23,7 +23,11 @@ pub type Effect = replaces | adds(previous_store: Int)
 pub data Address { word: Size, effect: Effect }
 
 // What a store will write, and where, now that it has both an address and a result.
-pub data Write { word: Size, value: Int }
+pub data Write { word: Size, value: Int, adds: Bool }
+
+fn Address.write(self, value: Int) -> Write {
+  Write { word: @word, value, adds: @effect is :adds(_) }
+}
 
 // A store keeps its slot in both queues until it has finished.
 pub type Memory {
@@ -213,8 +217,8 @@ pub inline fn Memory.queue_result(edit self, value: Int) -> Write? {
 
 // Since `written` was `before`, just the store that has this write was paired, or else none was.
 pub spec fn Memory.has_just_paired(self, write: Write?, before: [Int]) -> Bool {
-  Write { word, value } = write else return @written == before
-  @written == before + [value] and @stores.get(before.size)?.address == word
+  paired = write else return @written == before
+  @written == before + [paired.value] and @is_write_of(paired, before.size)
 }
 
 // The write of the next store to be paired, if it has this address and this result.
@@ -228,7 +232,21 @@ inline fn Memory.next_write(self, address: Address, given: Int) -> Write {
     :adds(_) => @words[address.word].value +% given
   }
 
-  Write { word: address.word, value }
+  address.write(value)
+}
+
+// The write of a store that's paired and unfinished.
+pub fn Memory.write_of(self, store: Int) -> Write {
+  proved require @address_queue.popped <= store < @written.size
+  claim @is_write_of(result, store)
+
+  @address_queue.nth(store).write(@result_queue.nth(store))
+}
+
+spec fn Memory.is_write_of(self, write: Write, store: Int) -> Bool {
+  @stores.get(store)?.address == write.word
+    and @written.get(store) == write.value
+    and @is_addition(store) == write.adds
 }
 
 // The number of unfinished stores that have both an address and a result.

@@ -5,7 +5,7 @@ test "a load waits for every unfinished store to its address, and for no other" 
   expect memory.load(0) is none and memory.load(1) == 20
 
   for value in [11, 12] {
-    expect memory.queue_result(value) == Write { word: 0, value }
+    expect memory.queue_result(value) == Write { word: 0, value, adds: false }
   }
 
   expect memory.load(0) is none
@@ -19,8 +19,8 @@ test "results that come before their addresses are paired in order" {
   var memory = Memory.new([0, 0, 0], 2, 3)
   for value in [7, 8, 9] { expect memory.queue_result(value) is none }
   expect memory.paired() == 0
-  expect memory.queue_address(2) == Write { word: 2, value: 7 }
-  expect memory.queue_address(0) == Write { word: 0, value: 8 }
+  expect memory.queue_address(2) == Write { word: 2, value: 7, adds: false }
+  expect memory.queue_address(0) == Write { word: 0, value: 8, adds: false }
   expect memory.paired() == 2
   memory.finish_store()
   expect memory.values() == [0, 0, 7]
@@ -52,7 +52,7 @@ test "a store adds to one that finished while it had no result, and wraps" {
   _ = memory.queue_address(0, adds: true)
   _ = memory.queue_result(Int.max_value())
   memory.finish_store()
-  expect memory.queue_result(1) == Write { word: 0, value: Int.min_value() }
+  expect memory.queue_result(1) == Write { word: 0, value: Int.min_value(), adds: true }
   memory.finish_store()
   expect memory.load(0) == Int.min_value()
 }

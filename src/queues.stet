@@ -4,6 +4,7 @@
 must only panic explicitly
 
 import ./cache { Cache, Cycle, Due, Latency, Timing }
+import ./forwarding { Offer, look_up, offer_of }
 import ./lead { Lead }
 import ./loads { Loads, queued_word }
 import ./memory { Memory }
@@ -48,23 +49,48 @@ pub type Queues {
 
   // When each store that has been paired finishes, oldest first, and the latest of those times so
   // far.
-  pub readonly writes: Ring<Due>,
+  pub readonly finish_times: Ring<Due>,
   last_finish: Due = 0,
 }
-  claim @writes.size == @memory.paired() and @writes.depth() == @memory.address_queue.depth()
-  claim @writes.popped == @memory.address_queue.popped
+  claim @finish_times.size == @memory.paired()
+    and @finish_times.depth() == @memory.address_queue.depth()
+  claim @finish_times.popped == @memory.address_queue.popped
   claim @operands.follows(@memory)
     and @indexes.follows(@memory)
     and @operands.delay == @indexes.delay
   claim @finishes_in_order()
-  claim @operands.waits_for_adding(@memory, @writes) and @indexes.waits_for_adding(@memory, @writes)
+  claim @waits_for_adding(@operands) and @waits_for_adding(@indexes)
   claim every method {
     @depths() == (old self).depths() and @forward() == (old self).forward()
   }
 
 spec fn Queues.finishes_in_order(self) -> Bool {
-  every n, finish in @writes.history {
-    finish <= @last_finish and every before in 0..n { @writes.history[before] <= finish }
+  every n, finish in @finish_times.history {
+    finish <= @last_finish and every before in 0..n { @finish_times.history[before] <= finish }
+  }
+}
+
+// No total is due before its `store_add` is, if that's unfinished.
+spec fn Queues.waits_for_adding(self, loads: Loads) -> Bool {
+  every n in 0..loads.sources.size {
+    if loads.sources[n] is :nth_store(store)
+        and @memory.is_addition(store)
+        and store >= @finish_times.popped
+        and loads.ring.history[n].answer.arrives() is some(arrives) {
+      store < @finish_times.history.size and @finish_times.history[store] <= arrives
+    }
+  }
+}
+
+// Each value that has arrived by now, if it's a `store_add`'s total, is from one that has finished.
+pub spec fn Queues.has_no_early_total(self, loads: Loads, now: Cycle) -> Bool {
+  every n in 0..loads.sources.size {
+    if loads.sources[n] is :nth_store(store)
+        and @memory.is_addition(store)
+        and loads.ring.history[n].answer.arrives() is some(arrives)
+        and arrives <= now {
+      store < @memory.address_queue.popped
+    }
   }
 }
 
@@ -100,7 +126,7 @@ pub fn Queues.new(image: [Int], depths: Depths, timing: Timing) -> Queues {
     operands: Loads.new(depths.operand, depths.address, timing.forward),
     indexes: Loads.new(depths.index, depths.address, timing.forward),
     replies: Ring.new(depths.reply, 0),
-    writes: Ring.new(depths.address, 0),
+    finish_times: Ring.new(depths.address, 0),
   }
 }
 
@@ -124,11 +150,10 @@ pub inline fn Queues.load(edit self, address: Int, now: Cycle) -> Activity {
 
   if not (0 <= address < @memory.size()) { return :bad_address }
   if @operands.ring.is_full() { return :operand_full }
-  if @operands.load(@memory, @writes, edit @cache, address, now) {
-    :working
-  } else {
-    :unfinished_store
-  }
+  if @holds_up_load(address) { return :unfinished_store }
+  found = look_up(@memory, @finish_times, address)
+  @operands.load(found, edit @cache, address, now, proof_only(@memory.source(address)))
+  :working
 }
 
 pub inline fn Queues.send(edit self, value: Int, now: Cycle) -> Activity {
@@ -150,12 +175,12 @@ pub inline fn Queues.take_operand(edit self, edit register: Int, now: Cycle) -> 
   }
 
   if @operands.ring.is_empty() { return :operand_empty }
-  match @operands.ring.at(0).answer {
-    :direct(value, due) => if due > now { return :operand_in_flight } else { register = value }
-    :forwarded(value, due) => if due > now { return :operand_forwarding } else { register = value }
-    :awaited(_, _) => return :operand_no_result
+  :scheduled(value, arrives, waits_for) = @operands.ring.at(0).answer else return :operand_no_result
+  if arrives > now {
+    return if waits_for is :memory { :operand_in_flight } else { :operand_forwarding }
   }
 
+  register = value
   @lead.operands.add(@operands.ring.size)
   @lead.cycles.add(now - @operands.pop().requested)
   :working
@@ -171,11 +196,10 @@ pub inline fn Queues.load_index(edit self, address: Int, now: Cycle) -> Activity
 
   if not (0 <= address < @memory.size()) { return :bad_address }
   if @indexes.ring.is_full() { return :index_full }
-  if @indexes.load(@memory, @writes, edit @cache, address, now) {
-    :working
-  } else {
-    :unfinished_store
-  }
+  if @holds_up_load(address) { return :unfinished_store }
+  found = look_up(@memory, @finish_times, address)
+  @indexes.load(found, edit @cache, address, now, proof_only(@memory.source(address)))
+  :working
 }
 
 pub inline fn Queues.take_index(edit self, edit register: Int, now: Cycle) -> Activity {
@@ -186,12 +210,12 @@ pub inline fn Queues.take_index(edit self, edit register: Int, now: Cycle) -> Ac
   }
 
   if @indexes.ring.is_empty() { return :index_empty }
-  match @indexes.ring.at(0).answer {
-    :direct(value, due) => if due > now { return :index_in_flight } else { register = value }
-    :forwarded(value, due) => if due > now { return :index_forwarding } else { register = value }
-    :awaited(_, _) => return :index_no_result
+  :scheduled(value, arrives, waits_for) = @indexes.ring.at(0).answer else return :index_no_result
+  if arrives > now {
+    return if waits_for is :memory { :index_in_flight } else { :index_forwarding }
   }
 
+  register = value
   _ = @indexes.pop()
   :working
 }
@@ -231,7 +255,7 @@ pub inline fn Queues.store(edit self, address: Int, now: Cycle, adds: Bool = fal
   if @memory.queue_address(address, adds) is some(write) {
     @operands.note_unawaited(proof_only(write.value))
     @indexes.note_unawaited(proof_only(write.value))
-    start_write(edit @writes, edit @last_finish, @cache.request(write.word, now))
+    start_write(edit @finish_times, edit @last_finish, @cache.request(write.word, now))
   }
 
   :working
@@ -243,59 +267,68 @@ pub inline fn Queues.put(edit self, value: Int, now: Cycle) -> Activity {
 
   claim @delays_new_writes(old self, now)
 
+  // If this pairs a store, the loads that await it get what it offers.
+  claim if offer_of(@memory, @finish_times, was.written.size) is some(offered) {
+    @operands.has_delivered(old @operands, offered, now)
+      and @indexes.has_delivered(old @indexes, offered, now)
+  }
+
   if @memory.result_queue.is_full() { return :result_full }
   if @memory.queue_result(value) is some(write) {
-    start_write(edit @writes, edit @last_finish, @cache.request(write.word, now))
-    @operands.deliver(@memory, @writes, write.value, now)
-    @indexes.deliver(@memory, @writes, write.value, now)
+    start_write(edit @finish_times, edit @last_finish, @cache.request(write.word, now))
+    offer = Offer.new(write, @last_finish)
+    @operands.deliver(offer, now)
+    @indexes.deliver(offer, now)
   }
 
   :working
 }
 
 // Stores finish in order, so one that's due still waits for those before it.
-inline fn start_write(edit writes: Ring<Due>, edit last_finish: Due, due: Due) {
-  require writes.size < writes.depth()
+inline fn start_write(edit finish_times: Ring<Due>, edit last_finish: Due, due: Due) {
+  require finish_times.size < finish_times.depth()
 
   last_finish = max(last_finish, due)
-  writes.push(last_finish)
+  finish_times.push(last_finish)
 }
 
 // No store has finished since `before`, and one that has been paired since then takes at least
 // memory's shorter latency.
 pub spec fn Queues.delays_new_writes(self, before: Queues, now: Cycle) -> Bool {
-  @writes.popped == before.writes.popped
-    and before.writes.history.is_prefix_of(@writes.history)
-    and every n in before.writes.history.size..@writes.history.size {
-      @writes.history[n] >= now + before.cache.least_latency()
+  @finish_times.popped == before.finish_times.popped
+    and before.finish_times.history.is_prefix_of(@finish_times.history)
+    and every n in before.finish_times.history.size..@finish_times.history.size {
+      @finish_times.history[n] >= now + before.cache.least_latency()
     }
 }
 
 // Every store that has finished was due by now.
 pub spec fn Queues.finished_none_early(self, now: Cycle) -> Bool {
-  every n in 0..@writes.popped { @writes.history[n] <= now }
+  every n in 0..@finish_times.popped { @finish_times.history[n] <= now }
 }
 
 pub inline fn Queues.finish_stores(edit self, now: Cycle) {
   claim @traffic() == (old self).traffic()
-  claim @writes.history == old @writes.history
+  claim @finish_times.history == old @finish_times.history
   claim if (old self).finished_none_early(now) { @finished_none_early(now) }
   claim @is_settled(now)
   claim if (old self).is_settled(now) { self == old self }
   claim terminates
 
   // In most cycles none is due, and this saves setting up the loop.
-  if @writes.is_empty() or @writes.at(0) > now { return }
-  while not @writes.is_empty() and @writes.at(0) <= now { @finish_store() }
+  if @finish_times.is_empty() or @finish_times.at(0) > now { return }
+  while not @finish_times.is_empty() and @finish_times.at(0) <= now { @finish_store() }
 }
 
 // Every store that can finish by now has.
-pub spec fn Queues.is_settled(self, now: Cycle) -> Bool { @writes.size == 0 or @writes.at(0) > now }
+pub spec fn Queues.is_settled(self, now: Cycle) -> Bool {
+  @finish_times.size == 0 or @finish_times.at(0) > now
+}
 
 fn Queues.finish_store(edit self) {
-  require @writes.size > 0
+  require @finish_times.size > 0
 
-  _ = @writes.pop()
+  _ = @finish_times.pop()
   @memory.finish_store()
 }
 
@@ -307,7 +340,7 @@ pub inline fn Queues.next_answer(self, now: Cycle) -> Due? {
   claim if result is some(answer) { answer > now }
 
   // The searches are only reached once neither stream can be woken, so they don't slow a long run.
-  write = if @writes.is_empty() { none } else { some(@writes.at(0)) }
+  write = if @finish_times.is_empty() { none } else { some(@finish_times.at(0)) }
   earlier(write, earlier(@operands.front_arrival(now), @indexes.front_arrival(now)))
     else @operands.last_arrival(now)
     else @indexes.last_arrival(now)

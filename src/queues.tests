@@ -43,6 +43,15 @@ test "a store is unfinished until its write is done, and waits for the one befor
   expect queues.memory.values() == [50, 51, 12, 13] and queues.load(1, 40) == :working
 }
 
+test "without forwarding, a load waits for its store" {
+  var queues = small_queues()
+  expect queues.store(0, 0) == :working and queues.put(5, 0) == :working
+  expect queues.load(0, 1) == :unfinished_store and queues.load(1, 2) == :working
+  operands = queues.operands
+  expect operands.ring.size == 1 and operands.ring.at(0).answer == :scheduled(11, 12, :memory)
+  expect operands.forwarded == 0
+}
+
 test "a load behind a store that adds is forwarded the total, before or after its result" {
   var queues = small_queues(forward: 3), register = 0
   expect queues.store(1, 0, adds: true) == :working and queues.load(1, 1) == :working
