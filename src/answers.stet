@@ -13,7 +13,7 @@ pub type Wait = memory | forwarding
 // slower with almost the same instruction count. So time any change to it.
 pub type Answer =
   | scheduled(value: Int, arrives: Due, waits_for: Wait)
-  | awaited(word: Size, earlier: Int)  // Its store has no result yet.
+  | awaited(word: Size, earlier: Int)  // Its store has no result yet. See chains.stet.
 
 pub data Loaded { requested: Cycle, answer: Answer }
   where answer.arrives() is none or answer.arrives() is some(due) and requested <= due

@@ -2,7 +2,7 @@
 
 must only panic explicitly
 
-import ./answers { Answer }
+import ./answers { Answer, Loaded }
 import ./cache { Cycle, Due, Latency }
 import ./memory { Memory, Write }
 import ./ring { Ring }
@@ -40,6 +40,12 @@ pub spec fn is_forwarded(answer: Answer, offer: Offer, due: Int) -> Bool {
     :scheduled(_, arrives, :memory) => arrives == offer.added and arrives > due
     :awaited(_, _) => false
   }
+}
+
+// A load that awaited its result now has it. The delay counts from the later of the two.
+pub spec fn is_answered(load: Loaded, was: Loaded, offer: Offer, now: Int, delay: Int) -> Bool {
+  load.requested == was.requested
+    and is_forwarded(load.answer, offer, max(was.requested, now) + delay)
 }
 
 // The state of the latest store to a word.

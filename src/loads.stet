@@ -5,14 +5,12 @@ must only panic explicitly
 
 import ./answers { Answer, Loaded }
 import ./cache { Cache, Cycle, Due, Latency }
-import ./forwarding { Found, Offer, is_forwarded }
+import ./chains { Chains, answer_chain }
+import ./forwarding { Found, Offer, is_answered }
 import ./memory { Memory }
 import ./ring { Depth, Ring }
 import ./traffic { Channel, Source }
 
-// Loads are numbered from 1, in the order that they were queued. Those that await one result form a
-// chain, so that the result can reach them without a search of the queue. `earlier` is the number
-// of the next load in that chain, or 0 at its end.
 pub type Loads {
   pub readonly ring: Ring<Loaded>,
 
@@ -23,55 +21,26 @@ pub type Loads {
   pub readonly forwarded: Size = 0,
   pub readonly early: Size = 0,
 
-  // For the next result to be queued, and each after it, the newest load that awaits it, or 0. It
-  // only goes as far as the last result that's awaited.
-  chains: Ring<Int>,
+  // Which loads await each result.
+  chains: Chains,
 
   // Where each value that was ever queued has to come from, and what each paired store writes.
   pub readonly sources: ProofOnly<List<Source>> = proof_only([]),
   pub readonly written: ProofOnly<List<Int>> = proof_only([]),
 }
-  claim @sources.size == @ring.history.size and (@delay is not none or @chains.size == 0)
+  claim @sources.size == @ring.history.size and (@delay is not none or @chains.size() == 0)
 
   // A load has its source's value. It's only left waiting if that result hasn't been queued.
   claim every n in 0..@sources.size {
     @ring.history[n].answer.value() == @sources[n].value(@written)
   }
-  claim @is_chained()
+  claim @chains.links(@ring, @sources, @written.size)
   claim every method { @delay == old @delay and @depths() == (old self).depths() }
 
 pub spec fn Loads.channel(self) -> Channel { Channel { sent: @sources, taken: @ring.popped } }
 
 // Its own depth, and that of the address queue.
 pub spec fn Loads.depths(self) -> (Int, Int) { (@ring.depth(), @chains.depth()) }
-
-// Each chain has all the loads that await its result, and no others.
-spec fn Loads.is_chained(self) -> Bool {
-  (every at in @chains.popped..@chains.history.size {
-    is_newest(
-      @chains.history[at],
-      :nth_store(@written.size + at - @chains.popped),
-      @sources,
-      @sources.size,
-    )
-  })
-    and every n in 0..@sources.size {
-      if @ring.history[n].answer is :awaited(_, earlier) {
-        n >= @ring.popped
-          and @sources[n] is :nth_store(store)
-          and 0 <= store < @written.size + @chains.size
-          and is_newest(earlier, @sources[n], @sources, n)
-      }
-    }
-}
-
-// Of the first `count` loads, this is the number of the last that has this source, or 0 if none
-// has.
-spec fn is_newest(number: Int, source: Source, sources: [Source], count: Int) -> Bool {
-  0 <= number <= count <= sources.size
-    and (number == 0 or sources[number - 1] == source)
-    and every n in number..count { sources[n] != source }
-}
 
 pub fn Loads.new(depth: Depth, address_depth: Depth, delay: Latency?) -> Loads {
   claim result.channel() == Channel {} and result.written.size == 0
@@ -80,7 +49,7 @@ pub fn Loads.new(depth: Depth, address_depth: Depth, delay: Latency?) -> Loads {
   Loads {
     ring: Ring.new(depth, Loaded { requested: 0, answer: :scheduled(0, 0, :memory) }),
     delay,
-    chains: Ring.new(address_depth, 0),
+    chains: Chains.new(address_depth),
   }
 }
 
@@ -126,9 +95,8 @@ pub inline fn Loads.load(
     :unpaired(ahead) => {
       @forwarded += 1
       @early += 1
-      reach_chain(edit @chains, ahead)
-      @ring.push(Loaded { requested: now, answer: :awaited(address, @chains.at(ahead)) })
-      @chains.set(ahead, @ring.pushed())
+      earlier = @chains.join(ahead, @ring.pushed())
+      @ring.push(Loaded { requested: now, answer: :awaited(address, earlier) })
     }
   }
 
@@ -139,7 +107,7 @@ pub inline fn Loads.load(
 pub spec fn Loads.follows(self, memory: Memory) -> Bool {
   @written == memory.written
     and @depths().1 == memory.address_queue.depth()
-    and @written.size + @chains.size <= memory.stores.size
+    and @written.size + @chains.size() <= memory.stores.size
 }
 
 // One value was added to the queue. If memory allows a load to have its word, it's that. Otherwise
@@ -157,32 +125,14 @@ pub spec fn queued_word(before: Loads, after: Loads, from: Memory, address: Int)
   }
 }
 
-// Adds empty chains, until there's one in this place.
-fn reach_chain(edit chains: Ring<Int>, place: Size) {
-  require place < chains.depth()
-  claim chains.size == max(old chains.size, place + 1)
-  claim chains.popped == old chains.popped and chains.depth() == (old chains).depth()
-  claim every at, newest in chains.history { newest == ((old chains).history.get(at) else 0) }
-  claim terminates
-
-  while chains.size <= place { chains.push(0) }
-}
-
 // Copies the value of a store that has just been paired to each load that awaits it.
 pub inline fn Loads.deliver(edit self, offer: Offer, now: Cycle) {
   claim @written == old @written + [offer.value] and @channel() == (old self).channel()
   claim @has_delivered(old self, offer, now)
 
   if @delay is some(delay) and not @chains.is_empty() {
-    answer_chain(
-      edit @ring,
-      @chains.pop(),
-      offer,
-      now,
-      delay,
-      @sources,
-      proof_only(Source.nth_store(@written.size)),
-    )
+    spec source = Source.nth_store(@written.size)
+    answer_chain(edit @ring, @chains.pop(), offer, now, delay, @sources, proof_only(source))
   }
 
   @written = proof_only(@written + [offer.value])
@@ -202,69 +152,10 @@ pub spec fn Loads.has_delivered(self, before: Loads, offer: Offer, now: Cycle) -
 
 // No load can await a store whose result came before its address, so only the claims are told.
 pub inline fn Loads.note_unawaited(edit self, value: ProofOnly<Int>) {
-  proved require @chains.size == 0
+  proved require @chains.size() == 0
   claim @written == old @written + [value] and @channel() == (old self).channel()
 
   @written = proof_only(@written + [value])
-}
-
-spec fn is_answered(load: Loaded, was: Loaded, offer: Offer, now: Int, delay: Int) -> Bool {
-  load.requested == was.requested
-    and is_forwarded(load.answer, offer, max(was.requested, now) + delay)
-}
-
-fn answer_chain(
-  edit loads: Ring<Loaded>,
-  newest: Int,
-  offer: Offer,
-  now: Cycle,
-  delay: Latency,
-  sources: ProofOnly<List<Source>>,
-  source: ProofOnly<Source>,
-) {
-  proved require sources.size == loads.history.size
-    and is_newest(newest, source, sources, sources.size)
-  proved require every n in 0..sources.size {
-    if sources[n] == source {
-      n >= loads.popped
-        and loads.history[n].answer is :awaited(_, earlier)
-        and is_newest(earlier, source, sources, n)
-    }
-  }
-
-  claim loads.popped == old loads.popped
-    and loads.size == old loads.size
-    and loads.depth() == (old loads).depth()
-  claim every n in 0..sources.size {
-    if sources[n] == source {
-      is_answered(loads.history[n], (old loads).history[n], offer, now, delay)
-    } else {
-      loads.history[n] == (old loads).history[n]
-    }
-  }
-
-  claim terminates
-
-  var number = newest
-  while number > 0 {
-    invariant 0 <= number <= sources.size and (number == 0 or sources[number - 1] == source)
-    invariant every n in 0..sources.size {
-      if n >= number and sources[n] == source {
-        is_answered(loads.history[n], (old loads).history[n], offer, now, delay)
-      } else {
-        loads.history[n] == (old loads).history[n]
-      }
-    }
-
-    decreases number
-
-    place = number - 1 - loads.popped
-    Loaded { requested, answer } = loads.at(place)
-    :awaited(_, earlier) = answer else never
-    due = max(requested, now) + delay
-    loads.set(place, Loaded { requested, answer: offer.answer(due) })
-    number = earlier
-  }
 }
 
 pub inline fn Loads.pop(edit self) -> Loaded {
