@@ -1,18 +1,18 @@
-// The command line, and all of the program's reading and writing.
+// The command line, the reading of its inputs and the printing of a report.
 
 must only panic explicitly
 
 import cli
-import file_details
 import io
 import system
-import unix { FileInfo }
 import ./assembly
 import ./cache { Cycle, Latency, PowerOfTwo, Timing }
+import ./failure { Failure }
 import ./image
 import ./instructions { Program, Stream }
 import ./lines
 import ./machine { Machine }
+import ./out_file
 import ./queues { Depths }
 import ./report
 import ./ring { Depth }
@@ -47,8 +47,6 @@ Command is cli.Cli
 Run is cli.Cli { memory as "-m --memory", out as "-o --out" }
 Assemble is cli.Cli { out as "-o --out" }
 
-type Failure = bad_input(Text) | lost_output(Text)
-
 fn read_bytes(file: cli.File) -> List<u8> fails Failure {
   io.read(file.path()) catch e { fail :bad_input("{e.unquoted()}") }
 }
@@ -58,61 +56,11 @@ fn read_text(file: cli.File) -> Text fails Failure {
   lines.into_text(bytes) catch e { fail :bad_input("{file.text()}: {e}") }
 }
 
-// Prints the bytes if `out` is none.
-fn save(out: Path?, bytes: [u8]) fails Failure {
-  io.save_or_print(out, add => add(bytes)) catch e { fail :lost_output("{e.unquoted()}") }
-}
-
-// A save replaces its file, so if the report went there, the words are printed after it instead.
-fn save_memory(out: cli.File, words: [u8]) fails Failure {
-  has_report = io.is_same_file(out.path(), "/dev/stdout") catch e {
-    fail :lost_output("{e.unquoted()}")
-  }
-
-  save(if has_report { none } else { out.path() }, words)
-}
-
-fn refuse_to_replace(input: cli.File, out: cli.File) fails Failure {
-  is_same = io.is_same_file(input.path(), out.path()) catch e { fail :bad_input("{e.unquoted()}") }
-  if is_same {
-    fail :bad_input("--out would replace {input.text()}, which is an input")
-  }
-}
-
-// Why no file can be saved here, if it's a folder or has no folder to go in. This only looks.
-fn problem_with_place(out: cli.File) -> Text? {
-  path = out.path()
-  found = io.stat(path) catch e {
-    // The limits deny a look at a link to a folder that the link is in.
-    return if e.reason is :denied { "{e.reason}" } else { problem_with_folder(path) }
-  }
-
-  if found is some(stat) {
-    return if stat.kind is :folder { "it's a folder" } else { none }
-  }
-
-  // If a link leads to nothing yet, a save makes the file that it names.
-  new_file = (if io.exists(path) { file_details.resolve_link(path) } else { path }) catch _ {
-    return "it's a link that can't be followed"
-  }
-
-  problem_with_folder(new_file)
-}
-
-// The limits cover the file and not its folder, so `io.stat` can't be asked about that.
-fn problem_with_folder(file: Path) -> Text? {
-  if file.display().ends_with("/") { return "only a folder's name can end in a slash" }
-  match FileInfo.open_parent(file, :read) {
-    :failed(reason) if reason is :missing | :not_folder | :invalid => "{reason}"
-    else => none
-  }
-}
-
 fn assemble(stream: Stream, source: cli.File, out: cli.File) -> u8 fails Failure {
-  refuse_to_replace(source, out)
+  out_file.refuse_to_replace(source, out)
   text = read_text(source)
   bytes = assembly.assemble(text, stream) catch e { fail :bad_input("{source.text()}: {e}") }
-  save(out.path(), bytes)
+  out_file.save_program(out, bytes)
   0
 }
 
@@ -145,6 +93,16 @@ fn Run.timing(self) -> Timing {
   Timing { hit: @hit, miss: @miss, lines: @lines, line_words: @line_words, forward: @forward }
 }
 
+fn read_machine(fetch: cli.File, compute: cli.File, options: Run) -> Machine fails Failure {
+  Machine.new(
+    read_program(fetch, :fetch),
+    read_program(compute, :compute),
+    if options.memory is some(file) { read_image(file) } else { [] },
+    options.depths(),
+    options.timing(),
+  )
+}
+
 fn run(fetch: cli.File, compute: cli.File, options: Run) -> u8 fails Failure {
   // Only a run that finishes exits with 0, and a deadlock's report is what's printed.
   claim if succeeds {
@@ -156,8 +114,8 @@ fn run(fetch: cli.File, compute: cli.File, options: Run) -> u8 fails Failure {
   }
 
   // What's saved is the memory of a run that finished.
-  claim never uses files except [files.read, save_memory]
-  claim before save_memory(_, bytes) {
+  claim never uses files except [files.read, out_file.save_memory]
+  claim before out_file.save_memory(_, bytes) {
     any Machine.run(stopped, _) returned :finished {
       stopped.has_finished() and bytes == image.text_of(stopped.queues.memory.values())
     }
@@ -165,41 +123,28 @@ fn run(fetch: cli.File, compute: cli.File, options: Run) -> u8 fails Failure {
 
   // No cycle runs until --out has been checked.
   claim before Machine.run {
-    if options.out is some(out) { problem_with_place(out) returned none }
+    if options.out is some(out) { out_file.why_unusable(out) returned none }
   }
 
   // If it exits with 0, memory was saved where --out says.
-  claim if succeeds and result == 0 and options.out is some(out) { save_memory(out) returned _ }
-
-  var bad_out: Text? = none
-  if options.out is some(out) {
-    if problem_with_place(out) is some(problem) {
-      bad_out = "{out.text()}: {problem}"
-    } else {
-      refuse_to_replace(fetch, out)
-      refuse_to_replace(compute, out)
-      if options.memory is some(file) { refuse_to_replace(file, out) }
-    }
+  claim if succeeds and result == 0 and options.out is some(out) {
+    out_file.save_memory(out) returned _
   }
 
-  var emulated = Machine.new(
-    read_program(fetch, :fetch),
-    read_program(compute, :compute),
-    if options.memory is some(file) { read_image(file) } else { [] },
-    options.depths(),
-    options.timing(),
-  )
+  if options.out is some(out) {
+    var inputs: List<cli.File> = [fetch, compute]
+    if options.memory is some(file) { inputs.push(file) }
+    out_file.check_before_run(out, inputs, () => { _ = read_machine(fetch, compute, options) })
+  }
 
-  // This waits until the inputs have been read, so that a bad one is reported first.
-  if bad_out is some(message) { fail :lost_output(message) }
-
+  var emulated = read_machine(fetch, compute, options)
   ending = emulated.run(options.max_cycles else cache.max_cycles)
   text = report.text_of(emulated, ending)
   io.with_stdout(add => add(text)) catch e { fail :lost_output("{e.unquoted()}") }
   if ending is not :finished { return 1 }
 
   if options.out is some(out) {
-    save_memory(out, image.text_of(emulated.queues.memory.values()))
+    out_file.save_memory(out, image.text_of(emulated.queues.memory.values()))
   }
 
   0
@@ -210,7 +155,7 @@ fn report_error(exit_code: u8, message: Str) -> u8 {
 }
 
 fn main() -> u8 {
-  // A run's exit code is passed on, and a bad input or lost output never exits with 0.
+  // A run's exit code is passed on, and a failure never exits with 0.
   claim every run returned exit_code { result == exit_code }
   claim if run failed _ { result == 2 or result == 3 }
 
@@ -223,7 +168,7 @@ fn main() -> u8 {
   } catch failure {
     match failure {
       :bad_input(message) => report_error(2, message)
-      :lost_output(message) => report_error(3, message)
+      :unusable_out(message) | :lost_output(message) => report_error(3, message)
     }
   }
 }

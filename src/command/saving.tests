@@ -1,6 +1,6 @@
 // What `run` does with --out. test/out.py tries it on real folders, links and streams.
 import server/scenarios { CommandResult, check_all_or_nothing, read_file, run_command, write_file }
-import ../main { outcome, refused, run_sources, whole_report, with_tool }
+import ../main { outcome, refused, run_sources, whole_report, with_tool, write_inputs }
 
 test "a finished run saves memory" with scenarios {
   with_tool(() => {
@@ -41,6 +41,14 @@ test "an --out that's an input is refused, however it's spelled" with scenarios 
     is_input = refused("--out would replace m, which is an input")
     expect run_sources("send 1", "take r1", "--out m") == is_input
     expect run_sources("store 0", "put 1", "--out ./m", memory: "4\n") == is_input
+  })
+}
+
+test "an --out that's an input comes before a bad input" with scenarios {
+  with_tool(() => {
+    write_inputs("store 0", "put 1")
+    expect run_command("run gone c -m m --out m")
+      == refused("--out would replace m, which is an input")
   })
 }
 
