@@ -1,3 +1,5 @@
+import ./lines { LineEnd, line_tail }
+
 fn listing(source: Str, stream: Stream) -> List<Text> {
   instructions.decode(assemble(source, stream), stream).code.map(each_one => disassemble(each_one))
 }
@@ -64,12 +66,6 @@ test "damaged text is refused, or gives a program that decodes" (position: u8, i
 
 data WrittenLine { put: i32?, comment: Text?, end: LineEnd }
 
-table LineEnd | text: Str {
-  lf          | "\n"
-  cr_lf       | "\r\n"
-  cr          | "\r"
-}
-
 test "every instruction is assembled, however its line ends" (written: List<WrittenLine>) {
   var source = "", code = List<Instruction>()
   for line in written {
@@ -78,11 +74,7 @@ test "every instruction is assembled, however its line ends" (written: List<Writ
       code.push(Instruction { op: :put, n })
     }
 
-    if line.comment is some(comment) {
-      source.add("#{comment.replace("\n", "").replace("\r", "")}")
-    }
-
-    source.add(line.end.text)
+    source.add(line_tail(line.comment, line.end))
   }
 
   if code.is_empty() {

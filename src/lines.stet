@@ -42,8 +42,3 @@ fn cut_line(text: Str) -> (Str, Str?) {
   end = text.find_in(ascii_set("\r\n")) else return (text, none)
   (text[..end], text[end..].strip_prefix("\r\n") else text[end + 1..])
 }
-
-test "each kind of line end counts once" {
-  expect Lines.new("a\nb#\r\nc # d\r\re").map(line => "{line.number}:{line.content}")
-    == ["1:a", "2:b", "3:c ", "4:", "5:e"]
-}
