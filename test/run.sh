@@ -28,7 +28,7 @@ expect_text err 'no such file or folder'
 echo 'store 0' > fetch.s
 echo 4 > memory
 expect_exit 0 "$PROGRAM" assemble fetch fetch.s --out fetch.bin
-expect_exit 0 "$PROGRAM" run fetch.bin compute.bin --memory memory --out out
+expect_exit 0 "$PROGRAM" run fetch.bin compute.bin --memory memory
 expect_text out Finished
 
 expect_exit 0 "$PROGRAM" --help
