@@ -87,8 +87,9 @@ pub inline fn Chains.pop(edit self) -> Int {
   @newest.pop()
 }
 
-// Answers each load in the chain that starts at `newest`.
-pub fn answer_chain(
+// Answers each load in the chain that starts at `newest`. It's inline because a call here slows
+// the whole run loop, even when nothing is forwarded.
+pub inline fn answer_chain(
   edit loads: Ring<Loaded>,
   newest: Int,
   offer: Offer,

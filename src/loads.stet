@@ -17,7 +17,8 @@ pub type Loads {
   // The cycles that forwarding takes, or none if results aren't forwarded.
   pub readonly delay: Latency?,
 
-  // How many loads were forwarded, and how many of those ran before their result was queued.
+  // How many loads got their value from an unfinished store, whatever their takes then wait for,
+  // and how many of those ran before their result was queued.
   pub readonly forwarded: Size = 0,
   pub readonly early: Size = 0,
 
@@ -125,7 +126,7 @@ pub spec fn queued_word(before: Loads, after: Loads, from: Memory, address: Int)
   }
 }
 
-// Copies the value of a store that has just been paired to each load that awaits it.
+// Gives the offer of a store that has just been paired to each load that awaits it.
 pub inline fn Loads.deliver(edit self, offer: Offer, now: Cycle) {
   claim @written == old @written + [offer.value] and @channel() == (old self).channel()
   claim @has_delivered(old self, offer, now)
@@ -160,8 +161,8 @@ pub inline fn Loads.note_unawaited(edit self, value: ProofOnly<Int>) {
 
 pub inline fn Loads.pop(edit self) -> Loaded {
   require @ring.size > 0
-  proved require @ring.at(0).answer is not :awaited(_, _)
-  claim result == (old @ring).at(0)
+  proved require @ring.oldest().answer is not :awaited(_, _)
+  claim result == (old @ring).oldest()
     and result.answer.value() == (old self).channel().oldest(@written)
   claim @channel() == (old self).channel().without_oldest() and @written == old @written
 
@@ -170,13 +171,13 @@ pub inline fn Loads.pop(edit self) -> Loaded {
 
 // The word that the oldest load reads, if its store has no result yet.
 pub fn Loads.awaited_word(self) -> Size? {
-  if not @ring.is_empty() and @ring.at(0).answer is :awaited(word, _) { word } else { none }
+  if not @ring.is_empty() and @ring.oldest().answer is :awaited(word, _) { word } else { none }
 }
 
 // When the oldest value arrives, if it's on its way.
 pub fn Loads.front_arrival(self, now: Cycle) -> Due? {
   if @ring.is_empty() { return none }
-  arrives = try @ring.at(0).answer.arrives()
+  arrives = try @ring.oldest().answer.arrives()
   if arrives > now { arrives } else { none }
 }
 
@@ -201,5 +202,5 @@ pub spec fn Loads.is_idle(self, now: Cycle) -> Bool {
 }
 
 pub fn Loads.can_take(self, now: Cycle) -> Bool {
-  not @ring.is_empty() and @ring.at(0).answer.arrives() is some(arrives) and arrives <= now
+  not @ring.is_empty() and @ring.oldest().answer.arrives() is some(arrives) and arrives <= now
 }

@@ -175,7 +175,8 @@ pub inline fn Queues.take_operand(edit self, edit register: Int, now: Cycle) -> 
   }
 
   if @operands.ring.is_empty() { return :operand_empty }
-  :scheduled(value, arrives, waits_for) = @operands.ring.at(0).answer else return :operand_no_result
+  :scheduled(value, arrives, waits_for) =
+    @operands.ring.oldest().answer else return :operand_no_result
   if arrives > now {
     return if waits_for is :memory { :operand_in_flight } else { :operand_forwarding }
   }
@@ -210,7 +211,7 @@ pub inline fn Queues.take_index(edit self, edit register: Int, now: Cycle) -> Ac
   }
 
   if @indexes.ring.is_empty() { return :index_empty }
-  :scheduled(value, arrives, waits_for) = @indexes.ring.at(0).answer else return :index_no_result
+  :scheduled(value, arrives, waits_for) = @indexes.ring.oldest().answer else return :index_no_result
   if arrives > now {
     return if waits_for is :memory { :index_in_flight } else { :index_forwarding }
   }
@@ -316,13 +317,13 @@ pub inline fn Queues.finish_stores(edit self, now: Cycle) {
   claim terminates
 
   // In most cycles none is due, and this saves setting up the loop.
-  if @finish_times.is_empty() or @finish_times.at(0) > now { return }
-  while not @finish_times.is_empty() and @finish_times.at(0) <= now { @finish_store() }
+  if @finish_times.is_empty() or @finish_times.oldest() > now { return }
+  while not @finish_times.is_empty() and @finish_times.oldest() <= now { @finish_store() }
 }
 
 // Every store that can finish by now has.
 pub spec fn Queues.is_settled(self, now: Cycle) -> Bool {
-  @finish_times.size == 0 or @finish_times.at(0) > now
+  @finish_times.size == 0 or @finish_times.oldest() > now
 }
 
 fn Queues.finish_store(edit self) {
@@ -340,7 +341,7 @@ pub inline fn Queues.next_answer(self, now: Cycle) -> Due? {
   claim if result is some(answer) { answer > now }
 
   // The searches are only reached once neither stream can be woken, so they don't slow a long run.
-  write = if @finish_times.is_empty() { none } else { some(@finish_times.at(0)) }
+  write = if @finish_times.is_empty() { none } else { some(@finish_times.oldest()) }
   earlier(write, earlier(@operands.front_arrival(now), @indexes.front_arrival(now)))
     else @operands.last_arrival(now)
     else @indexes.last_arrival(now)

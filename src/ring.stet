@@ -67,6 +67,14 @@ pub fn Ring.at(self, place: Size) -> T {
   @slots[@slot(place)]
 }
 
+// This is `at(0)` without the arithmetic, since the run loop asks for it in nearly every cycle.
+pub fn Ring.oldest(self) -> T {
+  require @size > 0
+  claim result == @history[@popped]
+
+  @slots[@head]
+}
+
 // How many items were ever pushed, which is the number that the next will have.
 pub fn Ring.pushed(self) -> Int {
   claim result == @history.size
