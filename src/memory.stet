@@ -169,7 +169,7 @@ spec fn is_last(stores: [Store], n: Int, address: Int) -> Bool {
 
 // If a result was waiting for this address, that pairs a store, and this returns its write.
 pub inline fn Memory.queue_address(edit self, address: Size, adds: Bool = false) -> Write? {
-  proved require address < @size() and not @address_queue.is_full()
+  require address < @size() and not @address_queue.is_full()
   claim @traffic() == (old self).traffic().with_store(address, adds)
   claim @result_queue.popped == old @result_queue.popped
     and @result_queue.depth() == (old @result_queue).depth()
@@ -195,7 +195,7 @@ pub inline fn Memory.queue_address(edit self, address: Size, adds: Bool = false)
 
 // If an address was waiting for this result, that pairs a store, and this returns its write.
 pub inline fn Memory.queue_result(edit self, value: Int) -> Write? {
-  proved require not @result_queue.is_full()
+  require not @result_queue.is_full()
   claim @traffic() == (old self).traffic().with_result(value)
   claim @address_queue == old @address_queue
   claim @has_just_paired(result, old @written)
