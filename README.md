@@ -1,13 +1,37 @@
 # sfc: a split fetch and compute machine
 
-`sfc` emulates two instruction streams that are joined only by bounded queues. The *fetch* stream
-works out addresses and runs ahead, and the *compute* stream does integer arithmetic on what it's
-sent. The report shows how far ahead fetch got, and what forced each stream to wait.
+A materials simulation visits each atom's neighbors, and those are scattered through memory. So an
+ordinary processor spends much of its time waiting for their positions. But the addresses come from
+the neighbor lists, and don't depend on the arithmetic, so they could be asked for long beforehand.
 
-## Running it
+`sfc` emulates an invented machine that does that. It runs two programs, which are joined only by
+bounded queues. The *fetch* stream works out addresses and runs ahead, and the *compute* stream does
+integer arithmetic on what it's sent. The report shows how far ahead fetch got, and what forced each
+stream to wait. You can use it to find how deep the queues have to be to hide memory's latency.
 
-Build it with `stet release -o out/sfc`. This example adds up distances over the scattered neighbor
-lists of 8,000 atoms:
+## A first run
+
+Fetch's `load` asks memory for a word, which goes into the *operand* queue, and compute's `take` gets
+the oldest word from there. Fetch's `store` puts an address in the *address* queue, and compute's
+`put` puts a value in the *result* queue. Memory pairs those in order, and writes each value to its
+address. A stream waits if the queue that it needs is full or empty, or if its word hasn't arrived.
+
+From this folder, these commands build `sfc`, and run two programs that add words 0 and 1 into word 2:
+
+    stet release -o out/sfc
+    printf '%s\n' 'load 0' 'load 1' 'store 2' > /tmp/fetch.s
+    printf '%s\n' 'take r1' 'take r2' 'add r1, r1, r2' 'put r1' > /tmp/compute.s
+    echo 20 22 0 > /tmp/memory.txt
+    out/sfc assemble fetch /tmp/fetch.s --out /tmp/fetch.bin
+    out/sfc assemble compute /tmp/compute.s --out /tmp/compute.bin
+    out/sfc run /tmp/fetch.bin /tmp/compute.bin --memory /tmp/memory.txt --out /tmp/after.txt
+
+The report begins `Finished after 207 cycles.`, and /tmp/after.txt holds 20, 22 and 42. Fetch is done
+after three cycles, long before memory answers its first load.
+
+## Running a simulation
+
+This example adds up distances over the scattered neighbor lists of 8,000 atoms:
 
     python3 examples/crystal.py 20 > /tmp/crystal.txt
     out/sfc assemble fetch examples/fetch.s --out /tmp/fetch.bin
@@ -48,65 +72,9 @@ Add `--operand-depth 1` to see the cost of not running ahead (9,729,854 cycles),
 The lead is measured each time compute takes an operand: how many were queued, and how long ago
 fetch asked for that one. A queue's `left` is what was still in it at the end.
 
-A memory file is signed 64-bit decimal words, with spaces or line breaks between them, and `#` for
-comments. Memory is exactly those words, addressed from 0, and may be empty.
-
-No input marks its own end, so one that was cut short can't always be told from a whole one. An empty
-program is refused, and so is one that ends inside an instruction. But a program that's cut between
-two instructions may still run, assembly that's cut may still assemble, and a memory file of `12345`
-that's cut to `123` is read as 123. If you pipe an input in, check that what made it succeeded.
-
-`--out` saves the words one to a line, and only if the run finishes. If it's `/dev/stdout`, or any
-other name for the file that standard output goes to, the words are printed after the report. So
-`--out log.txt >> log.txt` adds both to the log.
-
-If `--out` is a folder, or its folder is missing or isn't a folder, `run` says so before the first
-cycle, prints no report and exits with 3. A bad option or input comes first, with 2. Other failures to
-save, such as a full disk or a read-only folder, may only be found at the end, after the report.
-
-| Exit code | Meaning |
-|-|-|
-| 0 | Both streams halted, and every store finished |
-| 1 | A deadlock, a fault, an unpaired store or `--max-cycles`. The report says which |
-| 2 | A bad option or input file |
-| 3 | `--out` can't be used, or output couldn't be written |
-| 141 | The report was piped to a program that had already quit. Memory isn't saved |
-
-## Forwarding
-
-A force loop updates atoms in place, so its loads keep meeting unfinished stores. This one uses the
-same crystal:
-
-    out/sfc assemble fetch examples/force_fetch.s --out /tmp/fetch.bin
-    out/sfc assemble compute examples/force_compute.s --out /tmp/compute.bin
-    out/sfc run /tmp/fetch.bin /tmp/compute.bin --memory /tmp/crystal.txt
-    out/sfc run /tmp/fetch.bin /tmp/compute.bin --memory /tmp/crystal.txt --forward 2
-
-In the first run, fetch spends 87.5% of its time behind a store, and deeper queues don't help. In the
-second, those loads take their places and fetch goes on. Both leave the same memory.
-
-| Options | Cycles | Mean lead, in operands |
-|-|-:|-:|
-| none | 4,640,498 | 2.9 |
-| `--depth 128` | 4,640,498 | 2.9 |
-| `--forward 2` | 989,532 | 30.5 |
-| `--forward 2 --depth 128` | 674,061 | 46.1 |
-
-With `--forward`, the report has one more line:
-
-    Forwarded: 37,631 loads, 37,627 before the result was queued.
-
-## Adding in memory
-
-With `store_add`, memory does the adding, and the same force loop never loads a total:
-
-    out/sfc assemble fetch examples/force_add_fetch.s --out /tmp/fetch.bin
-    out/sfc assemble compute examples/force_add_compute.s --out /tmp/compute.bin
-    out/sfc run /tmp/fetch.bin /tmp/compute.bin --memory /tmp/crystal.txt
-
-It leaves the same memory in 822,546 cycles, or 674,042 with `--depth 128`.
-
 ## The machine
+
+The machine has five queues.
 
 | Queue | From | To | Holds |
 |-|-|-|-|
@@ -146,14 +114,43 @@ In each cycle the stores that are due finish, then fetch tries one instruction, 
 does. An instruction waits if its queue is full or empty, or if its value hasn't arrived. Dividing by
 zero or using a word outside memory is a fault.
 
-A load takes its place in its queue at once, and arrives after memory's latency. The nth address is
-paired with the nth result, and the write starts when both are queued. They keep their places until
-it's done, and until then a load of that address waits. The latency is `--hit` cycles if the word's
-line is in a direct-mapped cache, and `--miss` if not. A hit on a line that's on its way waits for it.
+A load takes its place in its queue at once, and arrives after memory's latency. That's `--hit` cycles
+if the word's line is in a direct-mapped cache, and `--miss` if not. A hit on a line that's on its way
+waits for it.
 
-When a `store_add` finishes, its word becomes what it held just then plus the result, wrapping as
-`add` does. In every other way it's a store, with one cache request and the same latency, and the two
-kinds may be mixed on one word.
+The nth address is paired with the nth result, and the write starts when both are queued. A store is
+*unfinished* from when its address is queued until its write has had memory's full latency. For all
+that time its address and its result keep their places, and a load of that address waits.
+
+If both streams are blocked with no memory request outstanding, the run stops:
+
+    Deadlock after 0 cycles, with no memory request outstanding.
+      fetch is waiting on the reply queue at instruction 0 (take_reply r1): it's empty
+      compute is waiting on the operand queue at instruction 0 (take r2): it's empty
+
+## Forwarding
+
+A force loop updates atoms in place, so its loads keep meeting unfinished stores. With `--forward`, a
+store passes its value straight to the loads behind it. This example uses the same crystal:
+
+    out/sfc assemble fetch examples/force_fetch.s --out /tmp/fetch.bin
+    out/sfc assemble compute examples/force_compute.s --out /tmp/compute.bin
+    out/sfc run /tmp/fetch.bin /tmp/compute.bin --memory /tmp/crystal.txt
+    out/sfc run /tmp/fetch.bin /tmp/compute.bin --memory /tmp/crystal.txt --forward 2
+
+In the first run, fetch spends 87.5% of its time behind a store, and deeper queues don't help. In the
+second, those loads take their places and fetch goes on. Both leave the same memory.
+
+| Options | Cycles | Mean lead, in operands |
+|-|-:|-:|
+| none | 4,640,498 | 2.9 |
+| `--depth 128` | 4,640,498 | 2.9 |
+| `--forward 2` | 989,532 | 30.5 |
+| `--forward 2 --depth 128` | 674,061 | 46.1 |
+
+With `--forward`, the report has one more line:
+
+    Forwarded: 37,631 loads, 37,627 before the result was queued.
 
 With `--forward N`, from 1 to 1,000,000, a load of a word that has an unfinished store only waits for
 room in its queue. It gets what the latest store to that word before it leaves there, which after a
@@ -162,21 +159,55 @@ arrives N cycles after the load ran or that store's result was queued, whichever
 then, a take of it waits because `a store has no result yet`, or because `a result is being
 forwarded`. Only the second counts as an outstanding request.
 
+## Adding in memory
+
+With `store_add`, memory does the adding, and the same force loop never loads a total:
+
+    out/sfc assemble fetch examples/force_add_fetch.s --out /tmp/fetch.bin
+    out/sfc assemble compute examples/force_add_compute.s --out /tmp/compute.bin
+    out/sfc run /tmp/fetch.bin /tmp/compute.bin --memory /tmp/crystal.txt
+
+It leaves the same memory in 822,546 cycles, or 674,042 with `--depth 128`.
+
+When a `store_add` finishes, its word becomes what it held just then plus the result, wrapping as
+`add` does. In every other way it's a store, with one cache request and the same latency, and the two
+kinds may be mixed on one word.
+
 A total can't arrive before memory has done the adding. So if that store is a `store_add` that
 finishes later than the value would have arrived, the value arrives in the cycle when it finishes. A
 take's whole wait after the result is queued is then because `memory hasn't answered`.
 
-If both streams are blocked with no memory request outstanding, the run stops:
+## Files and exit codes
 
-    Deadlock after 0 cycles, with no memory request outstanding.
-      fetch is waiting on the reply queue at instruction 0 (take_reply r1): it's empty
-      compute is waiting on the operand queue at instruction 0 (take r2): it's empty
+A memory file is signed 64-bit decimal words, with spaces or line breaks between them, and `#` for
+comments. Memory is exactly those words, addressed from 0, and may be empty.
+
+No input marks its own end, so one that was cut short can't always be told from a whole one. An empty
+program is refused, and so is one that ends inside an instruction. But a program that's cut between
+two instructions may still run, assembly that's cut may still assemble, and a memory file of `12345`
+that's cut to `123` is read as 123. If you pipe an input in, check that what made it succeeded.
+
+`--out` saves the words one to a line, and only if the run finishes. If it's `/dev/stdout`, or any
+other name for the file that standard output goes to, the words are printed after the report. So
+`--out log.txt >> log.txt` adds both to the log.
+
+If `--out` is a folder, or its folder is missing or isn't a folder, `run` says so before the first
+cycle, prints no report and exits with 3. A bad option or input comes first, with 2. Other failures to
+save, such as a full disk or a read-only folder, may only be found at the end, after the report.
+
+| Exit code | Meaning |
+|-|-|
+| 0 | Both streams halted, and every store finished |
+| 1 | A deadlock, a fault, an unpaired store or `--max-cycles`. The report says which |
+| 2 | A bad option or input file |
+| 3 | `--out` can't be used, or output couldn't be written |
+| 141 | The report was piped to a program that had already quit. Memory isn't saved |
 
 ## What's proved
 
 These hold for all programs, memories, depths and timings, with or without forwarding. They're about
-the machine, once it has been given its programs and words. Reading and writing files is only tested.
-A store here is a `store` or a `store_add`.
+the machine, once it has been given its programs and words. A store here is a `store` or a
+`store_add`.
 
 Values:
 
@@ -219,13 +250,11 @@ How a run ends:
 - A run never passes its cycle limit. The limit only stops a run that has reached it, has something
   left to do, and isn't deadlocked.
 - `run` exits with 0, or saves memory, only if the run finished. With `--out`, it exits with 0 only
-  after handing that run's words to the code that saves them. That the file then holds those words,
-  and that a failed save is reported, is only tested.
+  after handing that run's words to the code that saves them.
 - A run that's refused or doesn't finish writes no file, apart from what it prints. No cycle runs until
-  `--out` has passed its check. Which paths pass is only tested.
+  `--out` has passed its check.
 
-`assemble` never makes an empty program, and the machine is never given one. The message and exit code
-that refuse it are only tested.
+`assemble` never makes an empty program, and the machine is never given one.
 
 The program's own code can't index out of range or overflow, except in a count of more than 2^56
 events. That doesn't rule out every crash. Five small assumptions, three in the report and two in
@@ -242,7 +271,24 @@ reading text, are checked as it runs, and it would stop if one were false.
   leave the same memory as one ordinary processor would.
 - The rest of the printed report has tests of its own. That includes the instruction, the reason and
   the word that follow a queue's name in a deadlock, and all that's printed for any other ending.
-- So do the assembler, reading and writing files, and passing the files and options to the
-  machine. The examples are checked against a direct calculation on 125,000 atoms.
-- `--out` is tried on real folders and links, and as standard output's file under several names.
+- The assembler, reading files, and passing the files and options to the machine are only tested. So
+  are the message and the exit code that refuse an empty program or any other bad input.
+- Tests check which paths `--out` accepts, that the file then holds the run's words, and that a failed
+  save is reported. They try real folders and links, and standard output's file under several names.
+- The examples are checked against a direct calculation on 125,000 atoms.
 - Millions of forwarded loads and additions go through the deepest queues, kept full, within a time limit.
+
+## Changing it
+
+`stet prove --thorough` checks the proofs, and `stet test --thorough --scripts` runs the tests.
+NOTES.md has the rules that a change has to keep.
+
+Start reading at src/machine.stet, which has the clock. It calls src/core.stet to run an instruction,
+and that calls src/queues.stet for everything between the streams. The tests of the whole command are
+in src/command/, and the scripts in test/ try the built program. The spec functions, src/untimed.stet,
+src/traffic.stet and src/model.tests check the rest, so they mustn't be merged with it.
+
+The run loop's speed is sensitive to how its code is laid out, and no test measures that. After a
+change there, compare the old and new builds with `stet profile`. Try the examples on a million atoms
+(`crystal.py 100`), and tight loops of stores, of forwarded loads, and of `load_index` with
+`take_index`.
