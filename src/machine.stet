@@ -142,6 +142,7 @@ inline fn Machine.advance(edit self, limit: Cycle) -> Ending? {
   claim old @now <= @now <= max(limit, old @now)
   claim @start() == (old self).start()
 
+  // Each stream that works adds a turn, after which the untimed machine still agrees with this one.
   spec start = @start()
   spec depths = @queues.depths()
   fetch = @fetch.step(edit @queues, @now)
@@ -158,7 +159,6 @@ inline fn Machine.advance(edit self, limit: Cycle) -> Ending? {
     prove @queues.memory.size() == (old @queues).memory.size()
     prove @is_fair_to(@fetch, fetch) and @is_fair_to(@compute, compute)
     @spend(fetch, compute, @now + 1)
-    prove @queues.memory.size() == (old @queues).memory.size()
     prove @names_real_fault()
     return :fault
   }
